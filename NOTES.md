@@ -1,0 +1,13 @@
+# Notes
+
+## Open questions about the spec
+- **What is a spring's state before its last change?** The spec says "whatever time the caller passes in", and also that a spring follows one path. A spring keeps no history, and running its present motion backward would give a path that it never took. So it refuses a time before its last change, whether to read or to change it. Any other time is accepted, in any order.
+- **Does the tolerance cover velocity too?** It's taken to be a distance from the target, and nothing else.
+
+## Rules that must always hold
+1. My value is where a real mass on a damped spring would be, whether the spring bounces, eases in, or is a hair from critical damping.
+2. Changing the target never makes my value jump or jerk: its position and velocity carry on from what they were.
+3. How often I look, and when, never changes the path.
+4. Looking a year ahead costs no more than looking a frame ahead.
+5. Once I'm told that a spring has settled, it stays within my tolerance, and stays settled, until I disturb it.
+6. A bad number or time is refused, and leaves my spring as it was. I never get a NaN or an infinity back.
