@@ -1,0 +1,122 @@
+// How a spring moves, apart from what it moves. This is the exact solution of
+//
+//     mass * x'' + damping * x' + stiffness * x = 0
+//
+// where x is the offset from the target. The equation is linear, so a few numbers solve it for any
+// type of vector.
+
+import math { tau }
+
+// How quickly a spring moves and how much it bounces. All three rates are per second.
+pub type Tuning {
+  // The angular frequency that it would swing at with no damping.
+  natural_frequency: F64,
+  // The motion dies away as exp(-decay_rate * t). If it's overdamped, this is the slower rate.
+  decay_rate: F64,
+  regime: Regime,
+}
+
+// An underdamped spring has the angular frequency of its swings, and an overdamped one has the gap
+// between its two rates of decay. Both go to zero at critical damping.
+type Regime = underdamped(F64) | critical | overdamped(F64)
+
+pub type TuningError = bad_stiffness | bad_damping | bad_mass | bad_period | out_of_range
+
+TuningError is Shown {
+  fn text(self) -> Text {
+    match self {
+      :bad_stiffness => "a spring's stiffness must be finite and more than zero"
+      :bad_damping => "a spring's damping must be finite and not negative"
+      :bad_mass => "a spring's mass must be finite and more than zero"
+      :bad_period => "a spring's period must be more than zero"
+      :out_of_range => "the spring is too fast or too slow to work out in 64-bit floats"
+    }
+  }
+}
+
+// Tunes a spring by its physical constants, with time in seconds. It bounces if the damping is less
+// than 2 * sqrt(stiffness * mass).
+pub fn Tuning.new(stiffness: F64, damping: F64, mass: F64 = 1.0) -> Tuning fails TuningError {
+  if not (stiffness.is_finite() and stiffness > 0.0) { fail :bad_stiffness }
+  if not (damping.is_finite() and damping >= 0.0) { fail :bad_damping }
+  if not (mass.is_finite() and mass > 0.0) { fail :bad_mass }
+
+  from_rates((stiffness / mass).sqrt(), damping / mass / 2.0)
+}
+
+// Tunes a spring by how it feels. The period is how long one swing would take with no damping. A
+// damping ratio under 1 bounces, 1 arrives soonest without bouncing, and more than 1 creeps in.
+pub fn Tuning.from_period(period: Duration, damping_ratio: F64 = 1.0) -> Tuning fails TuningError {
+  if period <= 0s { fail :bad_period }
+  if not (damping_ratio.is_finite() and damping_ratio >= 0.0) { fail :bad_damping }
+
+  natural_frequency = tau / period.float_seconds()
+  from_rates(natural_frequency, damping_ratio * natural_frequency)
+}
+
+fn from_rates(natural_frequency: F64, damping_rate: F64) -> Tuning fails TuningError {
+  // With both squares in range, nothing here or in `response` can overflow.
+  frequency_squared = natural_frequency * natural_frequency
+  if not (frequency_squared.is_finite() and frequency_squared >= F64.smallest_normal()) {
+    fail :out_of_range
+  }
+
+  if not (damping_rate * damping_rate).is_finite() { fail :out_of_range }
+
+  // This is the root of a difference of squares, factored so that it doesn't cancel.
+  root = (natural_frequency - damping_rate).abs().sqrt() * (natural_frequency + damping_rate).sqrt()
+  if damping_rate < natural_frequency {
+    Tuning { natural_frequency, decay_rate: damping_rate, regime: :underdamped(root) }
+  } else if damping_rate == natural_frequency {
+    Tuning { natural_frequency, decay_rate: damping_rate, regime: :critical }
+  } else {
+    // The slower rate is damping_rate - root, but that would cancel under heavy damping.
+    decay_rate = frequency_squared / (damping_rate + root)
+    Tuning { natural_frequency, decay_rate, regime: :overdamped(2.0 * root) }
+  }
+}
+
+// How much of a spring's first offset and first velocity go into each of them later on.
+internal data Response {
+  offset_from_offset: F64,
+  offset_from_velocity: F64,
+  velocity_from_offset: F64,
+  velocity_from_velocity: F64,
+}
+
+// Solves the spring for a time after its start, which isn't negative. In each regime,
+//
+//     x(t) = exp(-decay_rate * t) * (swing * x(0) + drift * (x'(0) + decay_rate * x(0)))
+//
+// Near critical damping, the textbook forms subtract two huge terms. Here `swing` goes smoothly to
+// 1 and `drift` to t from both sides, so there's no band that has to be treated as critical.
+internal fn Tuning.response(self, seconds: F64) -> Response {
+  (swing, drift, drift_slope) = match @regime {
+    :underdamped(frequency) => {
+      angle = within_half_turn(frequency * seconds)
+      cosine = angle.cos()
+      (cosine, angle.sin() / frequency, cosine)
+    }
+    :critical => (1.0, seconds, 1.0)
+    :overdamped(gap) => {
+      change = (-gap * seconds).expm1()
+      (1.0, -change / gap, 1.0 + change)
+    }
+  }
+
+  decay = (-@decay_rate * seconds).exp()
+  carried = decay * drift
+  Response {
+    offset_from_offset: decay * swing + @decay_rate * carried,
+    offset_from_velocity: carried,
+    velocity_from_offset: -@natural_frequency * @natural_frequency * carried,
+    velocity_from_velocity: decay * drift_slope - @decay_rate * carried,
+  }
+}
+
+// Drops an angle's whole turns. Without this, sin and cos take longer on a large angle, and return
+// NaN for a huge one.
+fn within_half_turn(angle: F64) -> F64 {
+  turns = angle * (1.0 / tau)
+  (turns - turns.round_half_even()) * tau
+}

@@ -1,0 +1,100 @@
+fn Response.entries(self) -> [F64; 4] {
+  [@offset_from_offset, @offset_from_velocity, @velocity_from_offset, @velocity_from_velocity]
+}
+
+// The expected values are the equation's matrix exponential, from mpmath at 60 digits.
+fn expect_response(tuning: Tuning, seconds: F64, expected: [F64; 4], relative_error: F64 = 1e-14) {
+  for i, entry in tuning.response(seconds).entries() {
+    expect entry.is_near(expected[i], relative_error * expected[i].abs())
+  }
+}
+
+test "an underdamped spring has the exact solution" {
+  expect_response(Tuning.new(170.0, 10.0), 0.25, [
+    -0.26847997543834196, 0.0031125429099812234, -0.529132294696808, -0.2996054045381542,
+  ])
+}
+
+test "an undamped spring has the exact solution" {
+  expect_response(
+    Tuning.new(100.0, 0.0),
+    3.0,
+    [0.15425144988758405, -0.09880316240928617, 9.880316240928618, 0.15425144988758405],
+    1e-13,
+  )
+}
+
+test "an overdamped spring has the exact solution" {
+  expect_response(Tuning.new(100.0, 50.0), 0.25, [
+    0.6204918406158979, 0.012950287706860979, -1.295028770686098, -0.02702254472715105,
+  ])
+}
+
+test "critical damping has the exact solution, as do the floats on either side of it" {
+  damping = each(19.999999999999996, 20.0, 20.000000000000004)
+  expect_response(Tuning.new(100.0, damping), 0.25, [
+    0.2872974951836458, 0.0205212496559747, -2.05212496559747, -0.12312749793584819,
+  ])
+}
+
+test "damping that's nearly critical isn't rounded to critical" {
+  expect_response(Tuning.new(100.0, 19.999999), 2.0, [
+    4.328395125113867e-8, 4.122283885166268e-9, -4.1222838851662674e-7, -3.916172232990279e-8,
+  ])
+  expect_response(Tuning.new(100.0, 20.000001), 2.0, [
+    4.328450089210522e-8, 4.122330604648424e-9, -4.1223306046484243e-7, -3.9162115323193875e-8,
+  ])
+}
+
+test "a very heavily damped spring still creeps in" {
+  expect_response(Tuning.new(1.0, 1e9), 1e9, [
+    0.36787944117144233, 3.6787944117144234e-10, -3.6787944117144234e-10, -3.6787944117144234e-19,
+  ])
+}
+
+test "a spring is still in phase after an hour of swinging" {
+  expect_response(
+    Tuning.new(100.0, 0.001),
+    3600.0,
+    [-0.14587294310312693, -0.007775565035597406, 0.7775565035597406, -0.1458651675380913],
+    1e-10,
+  )
+}
+
+test "mass, and a period with a damping ratio, are other ways to give the same spring" {
+  expected = Tuning.new(100.0, 10.0).response(0.1).entries()
+  expect_response(Tuning.new(400.0, 40.0, mass: 4.0), 0.1, expected)
+  expect_response(
+    Tuning.from_period(1s, 0.5),
+    0.1,
+    Tuning.new(tau * tau, tau).response(0.1).entries(),
+  )
+  expect Tuning.from_period(300ms).regime is :critical
+}
+
+test "constants that no spring could have are refused" {
+  bad = each(-1.0, F64.nan(), F64.infinity())
+  expect Tuning.new(bad, 1.0) fails :bad_stiffness
+  expect Tuning.new(1.0, bad) fails :bad_damping
+  expect Tuning.new(1.0, 1.0, bad) fails :bad_mass
+  expect Tuning.from_period(1s, bad) fails :bad_damping
+  expect Tuning.new(0.0, 1.0) fails :bad_stiffness
+  expect Tuning.new(1.0, 1.0, 0.0) fails :bad_mass
+  expect Tuning.from_period(each(0s, -1s)) fails :bad_period
+}
+
+test "constants whose rates don't fit in a float are refused" {
+  expect Tuning.new(1e300, 1.0, 1e-100) fails :out_of_range
+  expect Tuning.new(1e-300, 1.0, 1e100) fails :out_of_range
+  expect Tuning.new(1.0, 1e200) fails :out_of_range
+}
+
+test "the most extreme springs never gain energy, however long they run" {
+  stiffness = each(1e-307, 1e-20, 1.0, 1e20, 1e308)
+  tuning = Tuning.new(stiffness, each(0.0, 1e-300, 1.0, 2.0 * stiffness.sqrt(), 2e154))
+  response = tuning.response(each(0.0, 1e-6, 1.0, 2e12))
+  frequency = stiffness.sqrt()
+  expect response.offset_from_offset.hypot(response.velocity_from_offset / frequency) <= 1.0 + 1e-14
+  expect response.velocity_from_velocity.hypot(response.offset_from_velocity * frequency)
+    <= 1.0 + 1e-14
+}
