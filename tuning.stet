@@ -120,3 +120,9 @@ fn within_half_turn(angle: F64) -> F64 {
   turns = angle * (1.0 / tau)
   (turns - turns.round_half_even()) * tau
 }
+
+// Returns limits on the distance from the target, and on the speed, of a spring that starts with
+// these. They hold because a spring never gains energy.
+internal fn Tuning.peaks(self, distance: F64, speed: F64) -> (F64, F64) {
+  (distance + speed / @natural_frequency, speed + distance * @natural_frequency)
+}

@@ -1,0 +1,35 @@
+import springs { Tuning, Vector }
+
+pub data Point { x: F64, y: F64 }
+
+pub Point is Vector {
+  fn plus(self, other: Point) -> Point { Point { x: @x + other.x, y: @y + other.y } }
+  fn scaled(self, factor: F64) -> Point { Point { x: @x * factor, y: @y * factor } }
+  fn length(self) -> F64 { @x.hypot(@y) }
+}
+
+pub const origin = Point { x: 0.0, y: 0.0 }
+
+pub fn distance(a: Point, b: Point) -> F64 { (a.x - b.x).hypot(a.y - b.y) }
+
+// A point for a test to generate. There are few, so that a target is sometimes set twice.
+pub type Coordinate = Int where -2 <= it <= 2
+pub data Spot { x: Coordinate, y: Coordinate }
+
+pub fn Spot.point(self) -> Point { Point { x: 33.3 * F64(@x), y: 0.7 * F64(@y) } }
+
+pub const stiffness = 100.0
+
+pub table Feel | damping: F64 {
+  undamped     | 0.0
+  ringing      | 0.5
+  bouncy       | 8.0
+  firm         | 18.0
+  barely_under | 19.999999999999996
+  critical     | 20.0
+  barely_over  | 20.000000000000004
+  soft         | 22.0
+  sluggish     | 150.0
+}
+
+pub fn Feel.tuning(self) -> Tuning { Tuning.new(stiffness, @damping) }
