@@ -31,32 +31,45 @@ F64 is Vector {
 // Where a value is at one moment, and how far it's moving per second.
 pub data State<V: Vector> { position: V, velocity: V }
 
-pub type SpringError = before_last_change | not_finite
+pub type SpringError = before_last_change | not_finite | bad_tolerance
 
 SpringError is Shown {
   fn text(self) -> Text {
     match self {
       :before_last_change => "the time is before the spring's last change"
       :not_finite => "a vector isn't finite, or is so large that the spring's motion could overflow"
+      :bad_tolerance => "a spring's tolerance must be finite and positive, and not subnormal"
     }
   }
 }
 
 const dawn_of_time = Duration.from_seconds(Int.min_value())
 
+// Adding an offset to the target rounds, which can as much as double the offset. So a spring counts
+// as settled within half of the tolerance, less a little for all the other rounding.
+const share_of_tolerance = 0.49
+
 pub type Spring<V: Vector> {
   pub readonly tuning: Tuning,
+  pub readonly tolerance: F64,
   pub readonly target: V,
   // The earliest time that the spring accepts. A new spring accepts any.
   pub readonly changed_at: Duration,
+  // When it will report that it has settled, unless it's disturbed first. It's none if that's
+  // never, as for a spring that swings with no damping, or is beyond the range of a Duration.
+  pub readonly settles_at: Duration?,
   // The state at changed_at.
   start: State<V>,
 }
 
-// Makes a spring that rests at a position, which is also its first target.
-pub fn Spring.new(position: V, tuning: Tuning) -> Spring<V> fails SpringError {
+// Makes a spring that rests at a position, which is also its first target. The tolerance is how far
+// from its target it may be once it has settled, as the vector's `length` measures that.
+pub fn Spring.new(position: V, tuning: Tuning, tolerance: F64) -> Spring<V> fails SpringError {
+  // Rounding could take a spring outside a subnormal tolerance.
+  if not (tolerance.is_finite() and tolerance >= F64.smallest_normal()) { fail :bad_tolerance }
+
   at_rest = State { position, velocity: position.scaled(0.0) }
-  launch(at_rest, position, dawn_of_time, tuning)
+  launch(at_rest, position, dawn_of_time, tuning, tolerance)
 }
 
 // Returns the position and velocity at any time from the last change on. Times can come in any
@@ -76,19 +89,29 @@ pub fn Spring.state_at(self, now: Duration) -> State<V> fails SpringError {
   State { position: @target.plus(offset_now), velocity }
 }
 
+// If this is true, the position is within the tolerance of the target from `now` until the spring
+// is disturbed. It may turn true a while after the position is that close for good.
+pub fn Spring.is_settled(self, now: Duration) -> Bool { @settles_at is some(time) and now >= time }
+
 // Heads for a target from `now` on, with the position and velocity that the spring has then. The
 // target that it already has changes nothing, so a caller can set one on every frame.
 pub fn Spring.set_target(edit self, target: V, now: Duration) fails SpringError {
   if now < @changed_at { fail :before_last_change }
   if difference(target, @target).length() == 0.0 { return }
 
-  self = launch(@state_at(now), target, now, @tuning)
+  self = launch(@state_at(now), target, now, @tuning, @tolerance)
 }
 
 // Returns a spring that's in a given state at a given time. Every spring is made here.
-fn launch<V: Vector>(start: State<V>, target: V, now: Duration, tuning: Tuning) -> Spring<V>
-    fails SpringError {
-  distance = difference(start.position, target).length()
+fn launch<V: Vector>(
+  start: State<V>,
+  target: V,
+  now: Duration,
+  tuning: Tuning,
+  tolerance: F64,
+) -> Spring<V> fails SpringError {
+  offset = difference(start.position, target)
+  distance = offset.length()
   speed = start.velocity.length()
 
   // Checking the whole motion now means that no later read can overflow. Doubling leaves room for
@@ -96,7 +119,15 @@ fn launch<V: Vector>(start: State<V>, target: V, now: Duration, tuning: Tuning) 
   (top_distance, top_speed) = tuning.peaks(distance, speed)
   if not (target.length() + 2.0 * (top_distance + top_speed)).is_finite() { fail :not_finite }
 
-  Spring { tuning, target, changed_at: now, start }
+  drift_speed = start.velocity.plus(offset.scaled(tuning.decay_rate)).length()
+  seconds = tuning.settling_time(distance, drift_speed, share_of_tolerance * tolerance)
+  Spring { tuning, tolerance, target, changed_at: now, settles_at: later_by(now, seconds), start }
+}
+
+// Rounds up, so that a report is never early. Returns none if the time is out of range.
+fn later_by(time: Duration, seconds: F64) -> Duration? {
+  micros = try (seconds * 1e6).ceil().to_int()
+  Duration.checked_from_micros(try time.micros().checked_add(micros))
 }
 
 fn difference<V: Vector>(a: V, b: V) -> V { a.plus(b.scaled(-1.0)) }

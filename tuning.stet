@@ -12,7 +12,7 @@ pub type Tuning {
   // The angular frequency that it would swing at with no damping.
   natural_frequency: F64,
   // The motion dies away as exp(-decay_rate * t). If it's overdamped, this is the slower rate.
-  decay_rate: F64,
+  internal readonly decay_rate: F64,
   regime: Regime,
 }
 
@@ -104,8 +104,8 @@ internal fn Tuning.response(self, seconds: F64) -> Response {
     }
   }
 
-  decay = (-@decay_rate * seconds).exp()
-  carried = decay * drift
+  decay = flush_to_zero((-@decay_rate * seconds).exp())
+  carried = flush_to_zero(decay * drift)
   Response {
     offset_from_offset: decay * swing + @decay_rate * carried,
     offset_from_velocity: carried,
@@ -121,8 +121,49 @@ fn within_half_turn(angle: F64) -> F64 {
   (turns - turns.round_half_even()) * tau
 }
 
+// A subnormal float has so few digits that rounding could double it, and undo `settling_time`.
+fn flush_to_zero(x: F64) -> F64 {
+  if x.abs() < F64.smallest_normal() { 0.0 } else { x }
+}
+
 // Returns limits on the distance from the target, and on the speed, of a spring that starts with
 // these. They hold because a spring never gains energy.
 internal fn Tuning.peaks(self, distance: F64, speed: F64) -> (F64, F64) {
   (distance + speed / @natural_frequency, speed + distance * @natural_frequency)
+}
+
+// Returns a number of seconds after which the offset is never longer than `radius`, or infinity if
+// there's none. `distance` and `drift_speed` are the lengths of the two vectors in the formula
+// above `response`. There |swing| <= 1 and |drift| <= min(t, longest_drift), so the offset stays
+// within
+//
+//     exp(-decay_rate * t) * (distance + drift_speed * min(t, longest_drift))
+internal fn Tuning.settling_time(self, distance: F64, drift_speed: F64, radius: F64) -> F64 {
+  // It may never get out at all, since the decayed drift is at most 1 / natural_frequency.
+  if distance + drift_speed / @natural_frequency <= radius { return 0.0 }
+  if @decay_rate == 0.0 { return F64.infinity() }
+
+  longest_drift = match @regime {
+    :underdamped(rate) | :overdamped(rate) => 1.0 / rate
+    :critical => F64.infinity()
+  }
+
+  // Half of the decay is enough to keep t under 1 / decay_rate. That leaves the other half to do
+  // the shrinking, which gives a time that's safe, but about twice too long.
+  var seconds = 2.0 * @time_to_shrink(distance + drift_speed / @decay_rate, radius)
+
+  // Until a safe time, the drift is no more than it is at that time, which gives an earlier time
+  // that's safe too. A third round would gain very little.
+  for _ in 0..2 {
+    reach = distance + drift_speed * min(seconds, longest_drift)
+    seconds = min(seconds, @time_to_shrink(reach, radius))
+  }
+
+  seconds
+}
+
+// How long the decay takes to shrink a length to `radius`. Their ratio could overflow, so it
+// subtracts their logarithms.
+fn Tuning.time_to_shrink(self, length: F64, radius: F64) -> F64 {
+  if length <= radius { 0.0 } else { (length.ln() - radius.ln()) / @decay_rate }
 }

@@ -2,7 +2,7 @@ import springs { Spring, State, Tuning }
 import ./helpers { Feel, Point, Spot, distance, origin, stiffness }
 
 test "a new spring rests where it was put, at any time" {
-  spring = Spring.new(7.5, each(Feel.all).tuning())
+  spring = Spring.new(7.5, each(Feel.all).tuning(), 0.01)
   now = each(
     Duration.from_seconds(Int.min_value()),
     -1s,
@@ -13,7 +13,7 @@ test "a new spring rests where it was put, at any time" {
 }
 
 test "a critically damped spring follows the textbook curve" {
-  var spring = Spring.new(0.0, Tuning.new(4.0, 4.0))
+  var spring = Spring.new(0.0, Tuning.new(4.0, 4.0), 0.01)
   spring.set_target(1.0, 10s)
   state = spring.state_at(11s)
   expect state.position.is_near(1.0 - 3.0 * (-2.0).exp(), 1e-15)
@@ -43,7 +43,7 @@ data Move { target: Spot, wait_ms: u8 }
 type Moves = List<Move> where it.size <= 12
 
 test "a spring agrees with Newton's law in small steps" (feel: Feel, moves: Moves) {
-  var spring = Spring.new(origin, feel.tuning()), x = Mass {}, y = Mass {}, now = 0s
+  var spring = Spring.new(origin, feel.tuning(), 0.01), x = Mass {}, y = Mass {}, now = 0s
   for move in moves {
     target = move.target.point()
     spring.set_target(target, now)
@@ -58,7 +58,7 @@ test "a spring agrees with Newton's law in small steps" (feel: Feel, moves: Move
 }
 
 test "a new target doesn't move the value, even by rounding" {
-  var spring = Spring.new(0.0, each(Feel.all).tuning())
+  var spring = Spring.new(0.0, each(Feel.all).tuning(), 0.01)
   spring.set_target(0.1, 0s)
   before = spring.state_at(130ms)
   spring.set_target(1e9, 130ms)
@@ -66,7 +66,7 @@ test "a new target doesn't move the value, even by rounding" {
 }
 
 test "a new target changes only the acceleration" {
-  var spring = Spring.new(0.0, each(Feel.all).tuning())
+  var spring = Spring.new(0.0, each(Feel.all).tuning(), 0.01)
   spring.set_target(1.0, 0s)
   undisturbed = spring.state_at(130ms + 1us)
   spring.set_target(-1.0, 130ms)
@@ -79,7 +79,7 @@ test "a new target changes only the acceleration" {
 
 // Runs a loop that sets the target and reads the spring on each frame, and returns where it ends.
 fn after_frames(feel: Feel, start: Duration, frame: Duration) -> State<F64> {
-  var spring = Spring.new(0.0, feel.tuning()), now = start
+  var spring = Spring.new(0.0, feel.tuning(), 0.01), now = start
   for target in [5.0, -3.0, 0.1] {
     for _ in 0..200ms / frame {
       spring.set_target(target, now)
@@ -99,7 +99,7 @@ test "the path is the same at any frame rate, and whenever the clock started" {
 
 test "a jump across all of time ends at the target, unless there's no damping" {
   feel = each(Feel.all)
-  var spring = Spring.new(0.0, feel.tuning())
+  var spring = Spring.new(0.0, feel.tuning(), 0.01)
   spring.set_target(3.0, Duration.from_seconds(Int.min_value()))
   state = spring.state_at(Duration.from_seconds(Int.max_value()))
   if feel is :undamped {
@@ -110,7 +110,7 @@ test "a jump across all of time ends at the target, unless there's no damping" {
 }
 
 test "a time before the last change is refused" {
-  var spring = Spring.new(0.0, Feel.bouncy.tuning())
+  var spring = Spring.new(0.0, Feel.bouncy.tuning(), 0.01)
   spring.set_target(1.0, 1s)
   later = spring.state_at(2s)
   expect spring.state_at(1s - 1us) fails :before_last_change
@@ -120,9 +120,9 @@ test "a time before the last change is refused" {
 
 test "a vector that isn't finite, or whose motion would overflow, is refused" {
   bad = Point { x: 1.0, y: each(F64.nan(), F64.infinity(), -F64.infinity()) }
-  expect Spring.new(bad, Feel.bouncy.tuning()) fails :not_finite
+  expect Spring.new(bad, Feel.bouncy.tuning(), 0.01) fails :not_finite
 
-  var spring = Spring.new(origin, Feel.bouncy.tuning())
+  var spring = Spring.new(origin, Feel.bouncy.tuning(), 0.01)
   expect spring.set_target(bad, 1s) fails :not_finite
   expect spring.set_target(Point { x: 1e308, y: 0.0 }, 1s) fails :not_finite
   expect spring.state_at(0s) == State { position: origin, velocity: origin }
