@@ -102,6 +102,14 @@ pub fn Spring.set_target(edit self, target: V, now: Duration) fails SpringError 
   self = launch(@state_at(now), target, now, @tuning, @tolerance)
 }
 
+// Puts the value somewhere, with some velocity, as when a finger lets go of a panel. It keeps its
+// target.
+pub fn Spring.set_state(edit self, state: State<V>, now: Duration) fails SpringError {
+  if now < @changed_at { fail :before_last_change }
+
+  self = launch(state, @target, now, @tuning, @tolerance)
+}
+
 // Returns a spring that's in a given state at a given time. Every spring is made here.
 fn launch<V: Vector>(
   start: State<V>,

@@ -1,0 +1,86 @@
+import springs { Spring, State, Tuning }
+import ./helpers { Feel, Point, Spot, distance, origin }
+
+test "a fling from the target disturbs a spring, which then comes back" {
+  var spring = Spring.new(0.0, Tuning.new(4.0, 4.0), 0.01)
+  fling = State { position: 0.0, velocity: 3.0 }
+  spring.set_state(fling, 1s)
+  expect spring.state_at(1s) == fling and not spring.is_settled(1s)
+  expect spring.state_at(2s).position.is_near(3.0 * (-2.0).exp(), 1e-15)
+  expect spring.target == 0.0 and spring.is_settled(10s)
+}
+
+test "a state that's too early or isn't finite is refused" {
+  var spring = Spring.new(0.0, Feel.bouncy.tuning(), 0.01)
+  spring.set_target(1.0, 1s)
+  later = spring.state_at(2s)
+  bad = each(F64.nan(), F64.infinity(), F64.max_value())
+  expect spring.set_state(State { position: 0.0, velocity: 0.0 }, 0s) fails :before_last_change
+  expect spring.set_state(State { position: bad, velocity: 0.0 }, 1s) fails :not_finite
+  expect spring.set_state(State { position: 0.0, velocity: bad }, 1s) fails :not_finite
+  expect spring.state_at(2s) == later
+}
+
+test "restarting a spring from its own state keeps its path" (feel: Feel, from: Spot, push: Spot) {
+  var whole = Spring.new(origin, feel.tuning(), 0.01)
+  whole.set_state(State { position: from.point(), velocity: push.point() }, 0s)
+
+  var restarted = copy whole
+  for frame in 1..=240 {
+    now = frame * 4167us
+    restarted.set_state(restarted.state_at(now), now)
+    expect distance(restarted.state_at(now).position, whole.state_at(now).position) <= 1e-10
+    expect distance(restarted.state_at(now).velocity, whole.state_at(now).velocity) <= 1e-9
+  }
+}
+
+type Tenths = Int where -99 <= it <= 99
+type Exponent = Int where -160 <= it <= 160
+data Magnitude { tenths: Tenths, exponent: Exponent }
+
+fn Magnitude.value(self) -> F64 { F64(@tenths) / 10.0 * 10.0.powi(@exponent) }
+
+data Throw { frequency: Magnitude, ratio: Magnitude, offset: Magnitude, speed: Magnitude }
+
+// Whatever the sizes, a spring either refuses the numbers or keeps its promises.
+test "a throw of any size stays finite, and within tolerance once settled" (
+  throw: Throw,
+  target: Magnitude,
+  tolerance: Magnitude,
+) {
+  frequency = throw.frequency.value().abs()
+  damping = 2.0 * frequency * throw.ratio.value().abs()
+  tuning = Tuning.new(frequency * frequency, damping) catch _ { return }
+  var spring = Spring.new(target.value(), tuning, tolerance.value().abs()) catch _ { return }
+  position = target.value() + throw.offset.value()
+  spring.set_state(State { position, velocity: throw.speed.value() }, 0s) catch _ { return }
+
+  for power in 0..60 {
+    wait = (2.pow(power) - 1) * 1us
+    state = spring.state_at(wait)
+    expect state.position.is_finite() and state.velocity.is_finite()
+    if spring.settles_at is some(time) {
+      expect spring.state_at(time + wait).position.is_near(spring.target, spring.tolerance)
+    }
+  }
+}
+
+test "the settling time allows for a fling in any direction" {
+  feel = each(Feel.all.filter(feel => feel != :undamped))
+  x = each(0.0, 0.2, 1.0)
+  var spring = Spring.new(origin, feel.tuning(), 0.5)
+  for speed in [0.0, 3.0, 10.0, 20.0, 150.0, 3000.0] {
+    for degrees in 0..=180 by 45 {
+      angle = F64(degrees).to_radians()
+      velocity = Point { x: speed * angle.cos(), y: speed * angle.sin() }
+      spring.set_state(State { position: Point { x, y: 0.0 }, velocity }, 0s)
+      time = spring.settles_at else panic("a damped spring settles")
+
+      // The spring keeps half of the tolerance for rounding, and there's next to none at the
+      // origin.
+      for step in 0..100 {
+        expect distance(spring.state_at(time + step * 7ms).position, origin) <= 0.25
+      }
+    }
+  }
+}
