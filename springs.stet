@@ -7,6 +7,8 @@
 
 pub module
 
+must not panic
+
 import ./tuning
 
 pub type Tuning = tuning.Tuning
@@ -75,6 +77,8 @@ pub fn Spring.new(position: V, tuning: Tuning, tolerance: F64) -> Spring<V> fail
 // Returns the position and velocity at any time from the last change on. Times can come in any
 // order.
 pub fn Spring.state_at(self, now: Duration) -> State<V> fails SpringError {
+  claim fails == (now < @changed_at)
+
   if now < @changed_at { fail :before_last_change }
 
   // Taking the target away and adding it back could round, and a change mustn't move the value.
@@ -96,6 +100,19 @@ pub fn Spring.is_settled(self, now: Duration) -> Bool { @settles_at is some(time
 // Heads for a target from `now` on, with the position and velocity that the spring has then. The
 // target that it already has changes nothing, so a caller can set one on every frame.
 pub fn Spring.set_target(edit self, target: V, now: Duration) fails SpringError {
+  claim if succeeds { identical(@state_at(now), (old self).state_at(now)) }
+  claim if succeeds {
+    if difference(target, old @target).length() == 0.0 {
+      identical(self, old self)
+    } else {
+      identical(@target, target) and @changed_at == now
+    }
+  }
+
+  claim identical(@tuning, old @tuning) and identical(@tolerance, old @tolerance)
+  claim (fails :before_last_change) == (now < old @changed_at)
+  claim if fails { identical(self, old self) }
+
   if now < @changed_at { fail :before_last_change }
   if difference(target, @target).length() == 0.0 { return }
 
@@ -105,6 +122,14 @@ pub fn Spring.set_target(edit self, target: V, now: Duration) fails SpringError 
 // Puts the value somewhere, with some velocity, as when a finger lets go of a panel. It keeps its
 // target.
 pub fn Spring.set_state(edit self, state: State<V>, now: Duration) fails SpringError {
+  claim if succeeds {
+    identical(@state_at(now), state) and identical(@target, old @target)
+  }
+
+  claim identical(@tuning, old @tuning) and identical(@tolerance, old @tolerance)
+  claim (fails :before_last_change) == (now < old @changed_at)
+  claim if fails { identical(self, old self) }
+
   if now < @changed_at { fail :before_last_change }
 
   self = launch(state, @target, now, @tuning, @tolerance)

@@ -1,0 +1,69 @@
+// This file is only here for its proofs, and the package's users can't import it. A generic claim
+// is proved for the types that the package uses it with, so these use a number and a point.
+import cost
+import ./springs { Spring, State, Vector }
+
+pub data Point { x: F64, y: F64 }
+
+Point is Vector {
+  fn plus(self, other: Point) -> Point { Point { x: @x + other.x, y: @y + other.y } }
+  fn scaled(self, factor: F64) -> Point { Point { x: @x * factor, y: @y * factor } }
+  fn length(self) -> F64 { (@x * @x + @y * @y).sqrt() }
+}
+
+pub proof fn a_report_is_never_taken_back(spring: Spring<F64>, now: Duration, later: Duration) {
+  require now <= later
+
+  claim if spring.is_settled(now) { spring.is_settled(later) }
+}
+
+// This is how `set_target` tells whether a number is the target that it already has.
+proof fn no_difference_means_equal(a: F64, b: F64) {
+  claim if (a + b * -1.0).abs() == 0.0 { a == b }
+  claim if a.is_finite() { (a + a * -1.0).abs() == 0.0 }
+}
+
+// However many frames there are, and whenever they come, they leave the spring as it was.
+pub fn run_frames(edit spring: Spring<F64>, frames: [Duration]) {
+  require spring.target.is_finite()  // A spring accepts no other target.
+
+  claim identical(spring, old spring)
+
+  target = spring.target
+  proof no_difference_means_equal(target, target)
+  for now in frames {
+    invariant identical(spring, old spring)
+
+    spring.set_target(target, now)
+    _ = spring.state_at(now)
+  }
+}
+
+// Skipping a target that's the same never loses one that's different.
+pub fn aim(edit spring: Spring<F64>, target: F64, now: Duration) {
+  claim if succeeds { spring.target == target }
+
+  proof no_difference_means_equal(target, spring.target)
+  spring.set_target(target, now)
+}
+
+// The limit doesn't depend on the time, so a long jump has the same one as a short jump.
+pub fn read_number(spring: Spring<F64>, now: Duration) -> State<F64> {
+  claim cost.steps() <= 100
+  claim never allocates
+
+  spring.state_at(now)
+}
+
+pub fn move_number(edit spring: Spring<F64>, state: State<F64>, target: F64, now: Duration) {
+  claim cost.steps() <= 200
+  claim never allocates
+
+  spring.set_state(state, now)
+  spring.set_target(target, now)
+}
+
+pub fn move_point(edit spring: Spring<Point>, state: State<Point>, target: Point, now: Duration) {
+  spring.set_state(state, now)
+  spring.set_target(target, now)
+}
