@@ -144,17 +144,22 @@ fn launch<V: Vector>(
   tolerance: F64,
 ) -> Spring<V> fails SpringError {
   offset = difference(start.position, target)
-  distance = offset.length()
-  speed = start.velocity.length()
-
-  // Checking the whole motion now means that no later read can overflow. Doubling leaves room for
-  // rounding.
-  (top_distance, top_speed) = tuning.peaks(distance, speed)
-  if not (target.length() + 2.0 * (top_distance + top_speed)).is_finite() { fail :not_finite }
+  if could_overflow(target, offset, start.velocity, tuning) { fail :not_finite }
 
   drift_speed = start.velocity.plus(offset.scaled(tuning.decay_rate)).length()
-  seconds = tuning.settling_time(distance, drift_speed, share_of_tolerance * tolerance)
+  seconds = tuning.settling_time(offset.length(), drift_speed, share_of_tolerance * tolerance)
   Spring { tuning, tolerance, target, changed_at: now, settles_at: later_by(now, seconds), start }
+}
+
+// Checks a whole motion at its start, so that no read can overflow. A spring never gains energy, so
+// `state_at` scales the offset by at most 1 or the frequency, and the velocity by at most 1 or its
+// inverse. This tries those in the vector's own arithmetic, whose range may be less than an F64's.
+fn could_overflow<V: Vector>(target: V, offset: V, velocity: V, tuning: Tuning) -> Bool {
+  room = 4.0  // A position is the sum of three terms, and they round.
+  size = target.scaled(room).length()
+    + offset.scaled(room * max(1.0, tuning.natural_frequency)).length()
+    + velocity.scaled(room * max(1.0, 1.0 / tuning.natural_frequency)).length()
+  not size.is_finite()
 }
 
 // Rounds up, so that a report is never early. Returns none if the time is out of range.

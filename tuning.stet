@@ -10,7 +10,7 @@ import math { tau }
 // How quickly a spring moves and how much it bounces. All three rates are per second.
 pub type Tuning {
   // The angular frequency that it would swing at with no damping.
-  natural_frequency: F64,
+  internal readonly natural_frequency: F64,
   // The motion dies away as exp(-decay_rate * t). If it's overdamped, this is the slower rate.
   internal readonly decay_rate: F64,
   regime: Regime,
@@ -124,12 +124,6 @@ fn within_half_turn(angle: F64) -> F64 {
 // A subnormal float has so few digits that rounding could double it, and undo `settling_time`.
 fn flush_to_zero(x: F64) -> F64 {
   if x.abs() < F64.smallest_normal() { 0.0 } else { x }
-}
-
-// Returns limits on the distance from the target, and on the speed, of a spring that starts with
-// these. They hold because a spring never gains energy.
-internal fn Tuning.peaks(self, distance: F64, speed: F64) -> (F64, F64) {
-  (distance + speed / @natural_frequency, speed + distance * @natural_frequency)
 }
 
 // Returns a number of seconds after which the offset is never longer than `radius`, or infinity if

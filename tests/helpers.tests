@@ -12,6 +12,15 @@ pub const origin = Point { x: 0.0, y: 0.0 }
 
 pub fn distance(a: Point, b: Point) -> F64 { (a.x - b.x).hypot(a.y - b.y) }
 
+// A vector with coarser rounding and a smaller range than the spring's own.
+pub data Level { value: F32 }
+
+pub Level is Vector {
+  fn plus(self, other: Level) -> Level { Level { value: @value + other.value } }
+  fn scaled(self, factor: F64) -> Level { Level { value: @value * F32(factor) } }
+  fn length(self) -> F64 { F64(@value.abs()) }
+}
+
 // A point for a test to generate. There are few, so that a target is sometimes set twice.
 pub type Coordinate = Int where -2 <= it <= 2
 pub data Spot { x: Coordinate, y: Coordinate }

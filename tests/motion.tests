@@ -1,5 +1,5 @@
 import springs { Spring, State, Tuning }
-import ./helpers { Feel, Point, Spot, distance, origin, stiffness }
+import ./helpers { Feel, Level, Point, Spot, distance, origin, stiffness }
 
 test "a new spring rests where it was put, at any time" {
   spring = Spring.new(7.5, each(Feel.all).tuning(), 0.01)
@@ -126,4 +126,17 @@ test "a vector that isn't finite, or whose motion would overflow, is refused" {
   expect spring.set_target(bad, 1s) fails :not_finite
   expect spring.set_target(Point { x: 1e308, y: 0.0 }, 1s) fails :not_finite
   expect spring.state_at(0s) == State { position: origin, velocity: origin }
+}
+
+test "a motion that would overflow the vector's own floats is refused" {
+  var spring = Spring.new(Level { value: 0.0 }, Feel.bouncy.tuning(), 0.01)
+  expect spring.set_target(Level { value: 1e38 }, 0s) fails :not_finite
+  expect Spring.new(
+    Level { value: 0.0 },
+    Tuning.new(each(1e-90, 1e90), 0.0),
+    0.01,
+  ) fails :not_finite
+
+  spring.set_target(Level { value: 1e36 }, 0s)
+  for ms in 0..1000 { expect spring.state_at(ms * 1ms).velocity.value.is_finite() }
 }

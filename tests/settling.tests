@@ -1,5 +1,5 @@
 import springs { Spring, Tuning, Vector }
-import ./helpers { Feel, Spot, distance, origin }
+import ./helpers { Feel, Level, Spot, distance, origin }
 
 fn settling_time<V: Vector>(spring: Spring<V>) -> Duration {
   spring.settles_at else panic("the spring never settles")
@@ -73,15 +73,6 @@ test "once settled, a spring stays within its tolerance" (
         <= tolerance
     }
   }
-}
-
-// A vector with coarser rounding than the spring's own.
-data Level { value: F32 }
-
-Level is Vector {
-  fn plus(self, other: Level) -> Level { Level { value: @value + other.value } }
-  fn scaled(self, factor: F64) -> Level { Level { value: @value * F32(factor) } }
-  fn length(self) -> F64 { F64(@value.abs()) }
 }
 
 test "rounding doesn't carry a settled spring outside its tolerance" {
