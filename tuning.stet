@@ -84,6 +84,13 @@ internal data Response {
   velocity_from_velocity: F64,
 }
 
+const died_away = Response {
+  offset_from_offset: 0.0,
+  offset_from_velocity: 0.0,
+  velocity_from_offset: 0.0,
+  velocity_from_velocity: 0.0,
+}
+
 // Solves the spring for a time after its start, which isn't negative. In each regime,
 //
 //     x(t) = exp(-decay_rate * t) * (swing * x(0) + drift * (x'(0) + decay_rate * x(0)))
@@ -91,6 +98,9 @@ internal data Response {
 // Near critical damping, the textbook forms subtract two huge terms. Here `swing` goes smoothly to
 // 1 and `drift` to t from both sides, so there's no band that has to be treated as critical.
 internal fn Tuning.response(self, seconds: F64) -> Response {
+  decay = flush_to_zero((-@decay_rate * seconds).exp())
+  if decay == 0.0 { return died_away }
+
   (swing, drift, drift_slope) = match @regime {
     :underdamped(frequency) => {
       angle = within_half_turn(frequency * seconds)
@@ -104,7 +114,6 @@ internal fn Tuning.response(self, seconds: F64) -> Response {
     }
   }
 
-  decay = flush_to_zero((-@decay_rate * seconds).exp())
   carried = flush_to_zero(decay * drift)
   Response {
     offset_from_offset: decay * swing + @decay_rate * carried,
