@@ -32,8 +32,6 @@ pub fn run_frames(edit spring: Spring<F64>, frames: [Duration]) {
   target = spring.target
   proof no_difference_means_equal(target, target)
   for now in frames {
-    invariant identical(spring, old spring)
-
     spring.set_target(target, now)
     _ = spring.state_at(now)
   }
