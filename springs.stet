@@ -14,7 +14,8 @@ import ./tuning
 pub type Tuning = tuning.Tuning
 pub type TuningError = tuning.TuningError
 
-// What a spring needs of the value that it moves.
+// What a spring needs of the value that it moves. Sums and products may round, even to whole
+// numbers, but they need room for negative values, and `scaled(-1.0)` has to negate exactly.
 pub trait Vector: Owned + Copy {
   plus(self, other: Self) -> Self
   scaled(self, factor: F64) -> Self
@@ -84,6 +85,19 @@ pub fn Spring.state_at(self, now: Duration) -> State<V> fails SpringError {
   // Taking the target away and adding it back could round, and a change mustn't move the value.
   if now == @changed_at { return @start }
 
+  state = @solution_at(now)
+
+  // `settles_at` allows for an F64's rounding, but a vector's own can be coarser, as whole pixels
+  // are. The true position is well within the tolerance by now, so the target is the better answer.
+  if @is_settled(now) and not is_within(state.position, @target, @tolerance) {
+    return State { ..state, position: @target }
+  }
+
+  state
+}
+
+// Solves the motion, in the vector's own arithmetic, for a time from the last change on.
+internal inline fn Spring.solution_at(self, now: Duration) -> State<V> {
   response = @tuning.response(F64(now.micros() - @changed_at.micros()) / 1e6)
   offset = difference(@start.position, @target)
   offset_now = offset.scaled(response.offset_from_offset)
@@ -169,3 +183,5 @@ fn later_by(time: Duration, seconds: F64) -> Duration? {
 }
 
 fn difference<V: Vector>(a: V, b: V) -> V { a.plus(b.scaled(-1.0)) }
+
+fn is_within<V: Vector>(a: V, b: V, distance: F64) -> Bool { difference(a, b).length() <= distance }

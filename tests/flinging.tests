@@ -1,5 +1,5 @@
 import springs { Spring, State, Tuning }
-import ./helpers { Feel, Point, Spot, distance, origin }
+import ./helpers { Feel, Point, Spot, distance, origin, uncorrected }
 
 test "a fling from the target disturbs a spring, which then comes back" {
   var spring = Spring.new(0.0, Tuning.new(4.0, 4.0), 0.01)
@@ -60,7 +60,7 @@ test "a throw of any size stays finite, and within tolerance once settled" (
     state = spring.state_at(wait)
     expect state.position.is_finite() and state.velocity.is_finite()
     if spring.settles_at is some(time) {
-      expect spring.state_at(time + wait).position.is_near(spring.target, spring.tolerance)
+      expect uncorrected(spring, time + wait).position.is_near(spring.target, spring.tolerance)
     }
   }
 }
@@ -79,7 +79,7 @@ test "the settling time allows for a fling in any direction" {
       // The spring keeps half of the tolerance for rounding, and there's next to none at the
       // origin.
       for step in 0..100 {
-        expect distance(spring.state_at(time + step * 7ms).position, origin) <= 0.25
+        expect distance(uncorrected(spring, time + step * 7ms).position, origin) <= 0.25
       }
     }
   }

@@ -1,4 +1,4 @@
-import springs { Tuning, Vector }
+import ../springs { Spring, State, Tuning, Vector }
 
 pub data Point { x: F64, y: F64 }
 
@@ -19,6 +19,19 @@ pub Level is Vector {
   fn plus(self, other: Level) -> Level { Level { value: @value + other.value } }
   fn scaled(self, factor: F64) -> Level { Level { value: @value * F32(factor) } }
   fn length(self) -> F64 { F64(@value.abs()) }
+}
+
+// A vector of whole pixels, whose rounding doesn't shrink as its values do.
+pub data Pixels { x: Int, y: Int = 0 }
+
+pub Pixels is Vector {
+  fn plus(self, other: Pixels) -> Pixels { Pixels { x: @x + other.x, y: @y + other.y } }
+
+  fn scaled(self, factor: F64) -> Pixels {
+    Pixels { x: Int((F64(@x) * factor).round()), y: Int((F64(@y) * factor).round()) }
+  }
+
+  fn length(self) -> F64 { F64(@x).hypot(F64(@y)) }
 }
 
 // A point for a test to generate. There are few, so that a target is sometimes set twice.
@@ -42,3 +55,11 @@ pub table Feel | damping: F64 {
 }
 
 pub fn Feel.tuning(self) -> Tuning { Tuning.new(stiffness, @damping) }
+
+// Reads a spring, and expects that `state_at` didn't have to correct the solution. That correction
+// would otherwise hide a report of settling that comes too early.
+pub fn uncorrected<V: Vector + Equal>(spring: Spring<V>, now: Duration) -> State<V> {
+  state = spring.state_at(now)
+  if now > spring.changed_at { expect state == spring.solution_at(now) }
+  state
+}

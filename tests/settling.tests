@@ -1,5 +1,5 @@
 import springs { Spring, Tuning, Vector }
-import ./helpers { Feel, Level, Spot, distance, origin }
+import ./helpers { Feel, Level, Spot, distance, origin, uncorrected }
 
 fn settling_time<V: Vector>(spring: Spring<V>) -> Duration {
   spring.settles_at else panic("the spring never settles")
@@ -69,7 +69,7 @@ test "once settled, a spring stays within its tolerance" (
     }
 
     for step in 0..100 {
-      expect distance(spring.state_at(time + step * step * 1ms).position, spring.target)
+      expect distance(uncorrected(spring, time + step * step * 1ms).position, spring.target)
         <= tolerance
     }
   }
@@ -81,7 +81,7 @@ test "rounding doesn't carry a settled spring outside its tolerance" {
   var spring = Spring.new(Level { value: 0.0 }, each(Feel.ringing, :critical, :soft).tuning(), 0.99)
   spring.set_target(target, 0s)
   for step in 0..1000 {
-    expect spring.state_at(settling_time(spring) + step * 1ms).position == target
+    expect uncorrected(spring, settling_time(spring) + step * 1ms).position == target
   }
 }
 
@@ -90,7 +90,7 @@ test "a spring settles from a huge distance to a tiny tolerance" {
   var spring = Spring.new(1e300, each(Feel.bouncy, :critical, :sluggish).tuning(), tolerance)
   spring.set_target(0.0, 0s)
   for step in 0..1000 {
-    expect spring.state_at(settling_time(spring) + step * 1ms).position.abs() <= tolerance
+    expect uncorrected(spring, settling_time(spring) + step * 1ms).position.abs() <= tolerance
   }
 }
 

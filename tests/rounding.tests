@@ -1,0 +1,52 @@
+// Vectors whose own rounding can be as large as the tolerance.
+import springs { Spring, State, Tuning }
+import ./helpers { Feel, Level, Pixels }
+
+// The offset's term rounds to 1, and the velocity's, which should cancel most of it, rounds to 0.
+test "whole pixels whose terms round apart are on target once settled" {
+  home = Pixels { x: 0 }
+  var spring = Spring.new(home, Tuning.from_period(400ms), 0.5)
+  spring.set_state(State { position: Pixels { x: 2 }, velocity: Pixels { x: -30 } }, 0s)
+  expect spring.settles_at == 138_028us
+  for ms in 0..500 {
+    expect spring.state_at(138_028us + ms * 1ms).position == home
+  }
+}
+
+type Few = Int where -6 <= it <= 6
+type Speed = Int where -120 <= it <= 120
+
+test "whole pixels stay within any tolerance once settled" (
+  feel: Feel,
+  place: (Few, Few),
+  speed: (Speed, Speed),
+) {
+  home = Pixels { x: 100, y: -7 }
+  position = Pixels { x: home.x + place.0, y: home.y + place.1 }
+  for tolerance in [0.01, 0.5, 0.99, 1.0, 1.5, 4.0] {
+    var spring = Spring.new(home, feel.tuning(), tolerance)
+    spring.set_state(State { position, velocity: Pixels { x: speed.0, y: speed.1 } }, 0s)
+    time = spring.settles_at else {
+      expect feel is :undamped
+      continue
+    }
+
+    for step in 0..40 {
+      at = spring.state_at(time + step * step * 1ms).position
+      expect F64(at.x - home.x).hypot(F64(at.y - home.y)) <= tolerance
+    }
+  }
+}
+
+// The decay is subnormal as an F32, so it can double, and adding the target can double it again.
+test "an F32 from far away stays within a tolerance that's finer than its floats" {
+  target = Level { value: 1e-8 }
+  tolerance = 0.99 * 2.0.powi(-50)  // The F32s near the target are 2^-50 apart.
+  for step in 0..100 {
+    var spring = Spring.new(target, Tuning.new(1.0, 1e6), tolerance)
+    position = Level { value: F32(1e29 * (1.0 + F64(step) / 10.0)) }
+    spring.set_state(State { position, velocity: Level { value: 0.0 } }, 0s)
+    time = spring.settles_at else panic("a damped spring settles")
+    expect spring.state_at(time).position == target
+  }
+}
