@@ -1,5 +1,6 @@
 // This file is only here for its proofs, and the package's users can't import it. A generic claim
-// is proved for the types that the package uses it with, so these use a number and a point.
+// is proved for the types that the package uses it with, so these use a number, a point and
+// whole pixels.
 import cost
 import ./springs { Spring, State, Vector }
 
@@ -9,6 +10,37 @@ Point is Vector {
   fn plus(self, other: Point) -> Point { Point { x: @x + other.x, y: @y + other.y } }
   fn scaled(self, factor: F64) -> Point { Point { x: @x * factor, y: @y * factor } }
   fn length(self) -> F64 { (@x * @x + @y * @y).sqrt() }
+}
+
+pub data Pixels { count: F64 }
+
+Pixels is Vector {
+  fn plus(self, other: Pixels) -> Pixels { Pixels { count: @count + other.count } }
+  fn scaled(self, factor: F64) -> Pixels { Pixels { count: (@count * factor).round() } }
+  fn length(self) -> F64 { @count.abs() }
+}
+
+// This measures the distance for itself, and not by the package's helpers.
+pub proof fn a_settled_number_stays_near(spring: Spring<F64>, now: Duration, later: Duration) {
+  require spring.is_settled(now), now <= later
+
+  claim spring.state_at(later) succeeds
+  claim (spring.state_at(later).position - spring.target).abs() <= spring.tolerance
+
+  subtracts(spring.state_at(later).position, spring.target)
+  a_target_is_finite(spring)
+  subtracts(spring.target, spring.target)
+}
+
+proof fn subtracts(a: F64, b: F64) {
+  claim (a + b * -1.0).abs() == (a - b).abs() or (a + b * -1.0).is_nan()
+  claim if a.is_finite() { (a - a).abs() == 0.0 }
+}
+
+pub proof fn a_target_is_finite(spring: Spring<F64>) { claim spring.target.is_finite() }
+
+pub proof fn no_report_predates_a_change(spring: Spring<F64>, now: Duration) {
+  claim if spring.is_settled(now) { now >= spring.changed_at }
 }
 
 pub proof fn a_report_is_never_taken_back(spring: Spring<F64>, now: Duration, later: Duration) {
@@ -25,11 +57,10 @@ proof fn no_difference_means_equal(a: F64, b: F64) {
 
 // However many frames there are, and whenever they come, they leave the spring as it was.
 pub fn run_frames(edit spring: Spring<F64>, frames: [Duration]) {
-  require spring.target.is_finite()  // A spring accepts no other target.
-
   claim identical(spring, old spring)
 
   target = spring.target
+  proof a_target_is_finite(spring)
   proof no_difference_means_equal(target, target)
   for now in frames {
     spring.set_target(target, now)
@@ -62,6 +93,16 @@ pub fn move_number(edit spring: Spring<F64>, state: State<F64>, target: F64, now
 }
 
 pub fn move_point(edit spring: Spring<Point>, state: State<Point>, target: Point, now: Duration) {
+  spring.set_state(state, now)
+  spring.set_target(target, now)
+}
+
+pub fn move_pixels(
+  edit spring: Spring<Pixels>,
+  state: State<Pixels>,
+  target: Pixels,
+  now: Duration,
+) {
   spring.set_state(state, now)
   spring.set_target(target, now)
 }

@@ -64,6 +64,11 @@ pub type Spring<V: Vector> {
   // The state at changed_at.
   start: State<V>,
 }
+  claim @tolerance.is_finite() and @tolerance >= F64.smallest_normal()
+  claim not could_overflow(@target, difference(@start.position, @target), @start.velocity, @tuning)
+  claim if @settles_at is some(time) {
+    time > @changed_at or (time == @changed_at and is_within(@start.position, @target, @tolerance))
+  }
 
 // Makes a spring that rests at a position, which is also its first target. The tolerance is how far
 // from its target it may be once it has settled, as the vector's `length` measures that.
@@ -79,6 +84,10 @@ pub fn Spring.new(position: V, tuning: Tuning, tolerance: F64) -> Spring<V> fail
 // order.
 pub fn Spring.state_at(self, now: Duration) -> State<V> fails SpringError {
   claim fails == (now < @changed_at)
+  claim if @is_settled(now) {
+    succeeds
+      and (is_within(result.position, @target, @tolerance) or identical(result.position, @target))
+  }
 
   if now < @changed_at { fail :before_last_change }
 
@@ -157,12 +166,18 @@ fn launch<V: Vector>(
   tuning: Tuning,
   tolerance: F64,
 ) -> Spring<V> fails SpringError {
+  proved require tolerance.is_finite() and tolerance >= F64.smallest_normal()
+
   offset = difference(start.position, target)
   if could_overflow(target, offset, start.velocity, tuning) { fail :not_finite }
 
+  distance = offset.length()
   drift_speed = start.velocity.plus(offset.scaled(tuning.decay_rate)).length()
-  seconds = tuning.settling_time(offset.length(), drift_speed, share_of_tolerance * tolerance)
-  Spring { tuning, tolerance, target, changed_at: now, settles_at: later_by(now, seconds), start }
+  seconds = tuning.settling_time(distance, drift_speed, share_of_tolerance * tolerance)
+
+  // A read at `now` returns `start` uncorrected, so it only counts as settled if it's near enough.
+  settles_at = later_by(now, seconds, at_least: if distance <= tolerance { 0s } else { 1us })
+  Spring { tuning, tolerance, target, changed_at: now, settles_at, start }
 }
 
 // Checks a whole motion at its start, so that no read can overflow. A spring never gains energy, so
@@ -177,9 +192,9 @@ fn could_overflow<V: Vector>(target: V, offset: V, velocity: V, tuning: Tuning) 
 }
 
 // Rounds up, so that a report is never early. Returns none if the time is out of range.
-fn later_by(time: Duration, seconds: F64) -> Duration? {
+fn later_by(time: Duration, seconds: F64, at_least: Duration) -> Duration? {
   micros = try (seconds * 1e6).ceil().to_int()
-  Duration.checked_from_micros(try time.micros().checked_add(micros))
+  Duration.checked_from_micros(try time.micros().checked_add(max(micros, at_least.micros())))
 }
 
 fn difference<V: Vector>(a: V, b: V) -> V { a.plus(b.scaled(-1.0)) }
