@@ -2,7 +2,7 @@
 // is proved for the types that the package uses it with, so these use a number, a point and
 // whole pixels.
 import cost
-import ./springs { Spring, State, Vector }
+import ./springs { Spring, State, Tuning, Vector }
 
 pub data Point { x: F64, y: F64 }
 
@@ -74,6 +74,39 @@ pub fn aim(edit spring: Spring<F64>, target: F64, now: Duration) {
 
   proof no_difference_means_equal(target, spring.target)
   spring.set_target(target, now)
+}
+
+// Far larger numbers are accepted too, but the prover can't follow a product beyond 1e60.
+spec fn is_ordinary(x: F64) -> Bool { x.abs() <= 1e40 }
+
+pub proof fn a_good_spring_is_made(position: F64, tuning: Tuning, tolerance: F64) {
+  require is_ordinary(position), tuning.is_ordinary(), 1e-300 <= tolerance <= 1e300
+
+  claim Spring.new(position, tuning, tolerance) succeeds
+}
+
+spec fn can_change(spring: Spring<F64>, now: Duration) -> Bool {
+  spring.tuning.is_ordinary() and now >= spring.changed_at
+}
+
+spec fn is_in_range(state: State<F64>, target: F64) -> Bool {
+  is_ordinary(state.position) and is_ordinary(state.velocity) and is_ordinary(target)
+}
+
+pub fn accept_target(edit spring: Spring<F64>, target: F64, now: Duration) {
+  spec before = old spring
+
+  claim if can_change(before, now) and is_in_range(before.state_at(now), target) { succeeds }
+  claim if not target.is_finite() { fails }
+
+  spring.set_target(target, now)
+}
+
+pub fn accept_state(edit spring: Spring<F64>, state: State<F64>, now: Duration) {
+  claim if can_change(old spring, now) and is_in_range(state, old spring.target) { succeeds }
+  claim if not (state.position.is_finite() and state.velocity.is_finite()) { fails }
+
+  spring.set_state(state, now)
 }
 
 // The limit doesn't depend on the time, so a long jump has the same one as a short jump.

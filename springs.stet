@@ -73,6 +73,14 @@ pub type Spring<V: Vector> {
 // Makes a spring that rests at a position, which is also its first target. The tolerance is how far
 // from its target it may be once it has settled, as the vector's `length` measures that.
 pub fn Spring.new(position: V, tuning: Tuning, tolerance: F64) -> Spring<V> fails SpringError {
+  claim (fails :bad_tolerance) == not (F64.smallest_normal() <= tolerance <= F64.max_value())
+  claim if succeeds {
+    identical(result.target, position)
+      and identical(result.tuning, tuning)
+      and identical(result.tolerance, tolerance)
+      and every now: Duration { result.changed_at <= now }
+  }
+
   // Rounding could take a spring outside a subnormal tolerance.
   if not (tolerance.is_finite() and tolerance >= F64.smallest_normal()) { fail :bad_tolerance }
 

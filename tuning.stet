@@ -34,9 +34,16 @@ TuningError is Shown {
   }
 }
 
+// These are the frequencies for which it's proved that a spring accepts good changes.
+internal spec fn Tuning.is_ordinary(self) -> Bool { 1e-12 <= @natural_frequency <= 1e12 }
+
 // Tunes a spring by its physical constants, with time in seconds. It bounces if the damping is less
 // than 2 * sqrt(stiffness * mass).
 pub fn Tuning.new(stiffness: F64, damping: F64, mass: F64 = 1.0) -> Tuning fails TuningError {
+  claim if 1e-10 <= stiffness <= 1e10 and 0.0 <= damping <= 1e10 and 1e-10 <= mass <= 1e10 {
+    succeeds and result.is_ordinary()
+  }
+
   if not (stiffness.is_finite() and stiffness > 0.0) { fail :bad_stiffness }
   if not (damping.is_finite() and damping >= 0.0) { fail :bad_damping }
   if not (mass.is_finite() and mass > 0.0) { fail :bad_mass }
@@ -47,6 +54,8 @@ pub fn Tuning.new(stiffness: F64, damping: F64, mass: F64 = 1.0) -> Tuning fails
 // Tunes a spring by how it feels. The period is how long one swing would take with no damping. A
 // damping ratio under 1 bounces, 1 arrives soonest without bouncing, and more than 1 creeps in.
 pub fn Tuning.from_period(period: Duration, damping_ratio: F64 = 1.0) -> Tuning fails TuningError {
+  claim if period > 0s and 0.0 <= damping_ratio <= 1e10 { succeeds and result.is_ordinary() }
+
   if period <= 0s { fail :bad_period }
   if not (damping_ratio.is_finite() and damping_ratio >= 0.0) { fail :bad_damping }
 
