@@ -33,7 +33,7 @@ pub proof fn a_settled_number_stays_near(spring: Spring<F64>, now: Duration, lat
 }
 
 proof fn subtracts(a: F64, b: F64) {
-  claim (a + b * -1.0).abs() == (a - b).abs() or (a + b * -1.0).is_nan()
+  claim identical(a + b * -1.0, a - b)
   claim if a.is_finite() { (a - a).abs() == 0.0 }
 }
 
@@ -74,6 +74,59 @@ pub fn aim(edit spring: Spring<F64>, target: F64, now: Duration) {
 
   proof no_difference_means_equal(target, spring.target)
   spring.set_target(target, now)
+}
+
+// Where a mass is a while after it was in a state, given that `response` solves its equation.
+spec fn carried_on(from: State<F64>, target: F64, tuning: Tuning, seconds: F64) -> State<F64> {
+  response = tuning.response(seconds)
+  offset = from.position - target
+  State {
+    position: target
+      + (offset * response.offset_from_offset + from.velocity * response.offset_from_velocity),
+    velocity: offset * response.velocity_from_offset
+      + from.velocity * response.velocity_from_velocity,
+  }
+}
+
+// The whole path after a change carries on from the state at that moment, and depends on nothing
+// else but the target, the tuning and the time since.
+spec fn carries_on(spring: Spring<F64>, from: State<F64>, now: Duration, later: Duration) -> Bool {
+  seconds = F64(later.micros() - now.micros()) / 1e6
+  expected = carried_on(from, spring.target, spring.tuning, seconds)
+  actual = spring.state_at(later) catch _ { return false }
+  if spring.is_settled(later)
+      and not ((expected.position - spring.target).abs() <= spring.tolerance) {
+    identical(actual, State { ..expected, position: spring.target })
+  } else {
+    identical(actual, expected)
+  }
+}
+
+pub fn turn(edit spring: Spring<F64>, target: F64, now: Duration, later: Duration) {
+  claim if succeeds and target != old spring.target and later > now {
+    carries_on(spring, (old spring).state_at(now), now, later)
+  }
+
+  proof no_difference_means_equal(target, spring.target)
+  spring.set_target(target, now)
+  proof follows_its_start(spring, later)
+}
+
+pub fn fling(edit spring: Spring<F64>, state: State<F64>, now: Duration, later: Duration) {
+  claim if succeeds and later > now { carries_on(spring, state, now, later) }
+
+  spring.set_state(state, now)
+  proof follows_its_start(spring, later)
+}
+
+proof fn follows_its_start(spring: Spring<F64>, later: Duration) {
+  claim if later > spring.changed_at {
+    carries_on(spring, spring.state_at(spring.changed_at), spring.changed_at, later)
+  }
+
+  if later <= spring.changed_at { return }
+  subtracts(spring.state_at(spring.changed_at).position, spring.target)
+  subtracts(spring.solution_at(later).position, spring.target)
 }
 
 // Far larger numbers are accepted too, but the prover can't follow a product beyond 1e60.

@@ -154,7 +154,7 @@ pub fn Spring.set_target(edit self, target: V, now: Duration) fails SpringError 
 // target.
 pub fn Spring.set_state(edit self, state: State<V>, now: Duration) fails SpringError {
   claim if succeeds {
-    identical(@state_at(now), state) and identical(@target, old @target)
+    identical(@state_at(now), state) and identical(@target, old @target) and @changed_at == now
   }
 
   claim identical(@tuning, old @tuning) and identical(@tolerance, old @tolerance)
