@@ -107,6 +107,9 @@ const died_away = Response {
 // Near critical damping, the textbook forms subtract two huge terms. Here `swing` goes smoothly to
 // 1 and `drift` to t from both sides, so there's no band that has to be treated as critical.
 internal fn Tuning.response(self, seconds: F64) -> Response {
+  // A velocity can be large enough to show a subnormal factor's rounding. See `flush_to_zero`.
+  claim not (0.0 < result.offset_from_velocity.abs() < F64.smallest_normal())
+
   decay = flush_to_zero((-@decay_rate * seconds).exp())
   if decay == 0.0 { return died_away }
 

@@ -98,3 +98,32 @@ test "the most extreme springs never gain energy, however long they run" {
   expect response.velocity_from_velocity.hypot(response.offset_from_velocity * frequency)
     <= 1.0 + 1e-14
 }
+
+const damping_ratios = [
+  1e-6, 0.05, 0.5, 0.9, 0.999, 0.9999999999999999, 1.0, 1.0000000000000002, 1.001, 1.1, 3.0, 1e3,
+]
+
+fn tuned(frequency: F64, damping_ratio: F64) -> Tuning {
+  Tuning.new(frequency * frequency, 2.0 * damping_ratio * frequency)
+}
+
+// The radius has to hold whichever ways the two vectors point, so this adds their terms' lengths.
+test "from the settling time on, no offset is outside the radius" {
+  damping_ratio = each(damping_ratios)
+  for frequency in [1e-100, 1e-3, 1.0, 25.0, 1e9, 1e100] {
+    tuning = tuned(frequency, damping_ratio)
+    for distance in [0.0, 0.5, 0.99, 1.01, 3.0, 1e3, 1e100] {
+      for reach in [0.0, 0.02, 0.6, 1.01, 2.8, 10.0, 1e4, 1e100] {
+        drift_speed = reach * frequency
+        settled = tuning.settling_time(distance, drift_speed, 1.0)
+        expect settled >= 0.0 and settled.is_finite()
+        for step in 0..30 {
+          response = tuning.response(settled + F64(step * step) / 50.0 / frequency)
+          drift = response.offset_from_velocity
+          swing = response.offset_from_offset - tuning.decay_rate * drift
+          expect swing.abs() * distance + drift.abs() * drift_speed <= 1.0 + 1e-12
+        }
+      }
+    }
+  }
+}

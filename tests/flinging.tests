@@ -84,3 +84,18 @@ test "the settling time allows for a fling in any direction" {
     }
   }
 }
+
+// These springs turn a velocity into so little offset that the factor is subnormal while the decay
+// still isn't. Rounding could double that factor, and adding the target could double it again.
+test "a huge fling on a very stiff spring settles to a tiny tolerance" {
+  tuning = each(Tuning.new(1e20, 1e20), Tuning.new(1e40, 2.0))
+  target = 2.0.powi(-25)
+  var spring = Spring.new(target, tuning, 0.99 * target * F64.epsilon())
+  for tenths in 5..=20 {
+    spring.set_state(State { position: target, velocity: F64(tenths) * 1e299 }, 0s)
+    time = spring.settles_at else panic("a damped spring settles")
+    for step in 0..100 {
+      expect uncorrected(spring, time + step * 3ms).position == target
+    }
+  }
+}
