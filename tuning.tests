@@ -86,6 +86,7 @@ test "constants that no spring could have are refused" {
 test "constants whose rates don't fit in a float are refused" {
   expect Tuning.new(1e300, 1.0, 1e-100) fails :out_of_range
   expect Tuning.new(1e-300, 1.0, 1e100) fails :out_of_range
+  expect Tuning.new(1e-310, 0.0) fails :out_of_range
   expect Tuning.new(1.0, 1e200) fails :out_of_range
 }
 
@@ -126,4 +127,77 @@ test "from the settling time on, no offset is outside the radius" {
       }
     }
   }
+}
+
+type Matrix = [F64; 4]
+
+fn product(a: Matrix, b: Matrix) -> Matrix {
+  [
+    a[0] * b[0] + a[1] * b[2],
+    a[0] * b[1] + a[1] * b[3],
+    a[2] * b[0] + a[3] * b[2],
+    a[2] * b[1] + a[3] * b[3],
+  ]
+}
+
+// The plain version, which has no regimes: the matrix exponential for a natural frequency of 1. It
+// sums a Taylor series for a short step, and doubles that until it's the whole time.
+fn plain_response(damping_ratio: F64, time: F64) -> Matrix {
+  var step = time, doublings = 0
+  while step * (1.0 + 2.0 * damping_ratio) > 1.0 {
+    step /= 2.0
+    doublings += 1
+  }
+
+  var sum: Matrix = [1.0, 0.0, 0.0, 1.0], term = sum
+  for n in 1..=25 {
+    h = step / F64(n)
+    term = product(term, [0.0, h, -h, -2.0 * damping_ratio * h])
+    for i in 0..4 { sum[i] += term[i] }
+  }
+
+  for _ in 0..doublings { sum = product(sum, sum) }
+  sum
+}
+
+// The error is relative to the motion that's left, so that it counts even after a long decay. Most
+// of what's allowed is for the plain version, whose rounding grows with its number of steps.
+fn expect_plain(tuning: Tuning, frequency: F64, damping_ratio: F64, times: [F64]) {
+  for time in times {
+    expected = plain_response(damping_ratio, time)
+    left = expected[0].abs() + expected[1].abs() + expected[3].abs()
+    error = 1e-14 * (1.0 + time * (1.0 + 2.0 * damping_ratio) + time * time) * left
+    units = [1.0, frequency, 1.0 / frequency, 1.0]
+    for i, entry in tuning.response(time / frequency).entries() {
+      expect (entry * units[i]).is_near(expected[i], error)
+    }
+  }
+}
+
+const swings = [1e-9, 1e-3, 0.4, 1.0, 3.0, 11.0, 80.0]
+
+test "springs of every speed and mass agree with the matrix exponential" {
+  damping_ratio = each(damping_ratios)
+  for exponent in -140..=140 by 4 {
+    frequency = 1.3 * 10.0.powi(exponent)
+    for mass in [1e-20, 0.3, 1.0, 7.0, 1e20] {
+      damping = 2.0 * damping_ratio * frequency * mass
+      tuning = Tuning.new(frequency * frequency * mass, damping, mass)
+      expect_plain(tuning, frequency, damping_ratio, swings)
+    }
+  }
+}
+
+test "springs of every period agree with the matrix exponential" {
+  damping_ratio = each(damping_ratios)
+  for power in 0..=37 {
+    micros = 3.pow(power)
+    tuning = Tuning.from_period(micros * 1us, damping_ratio)
+    expect_plain(tuning, tau * 1e6 / F64(micros), damping_ratio, swings)
+  }
+}
+
+test "the motion isn't cut short while a float can still hold it" {
+  damping_ratio = each(0.9, 1.0, 1.001)
+  expect_plain(tuned(10.0, damping_ratio), 10.0, damping_ratio, [150.0, 400.0, 690.0])
 }
