@@ -99,3 +99,17 @@ test "a huge fling on a very stiff spring settles to a tiny tolerance" {
     }
   }
 }
+
+// Here it's the decay itself that's subnormal, while the offset is still outside the tolerance.
+test "a huge offset settles to a tiny tolerance, though the target's floats are as coarse" {
+  target = 2.0.powi(-25)
+  tuning = Tuning.new(1.0, each(0.01, 1e3))
+  var spring = Spring.new(target, tuning, 0.99 * target * F64.epsilon())
+  for tenths in 5..=20 {
+    spring.set_state(State { position: F64(tenths) * 1e299, velocity: 0.0 }, 0s)
+    time = spring.settles_at else panic("a damped spring settles")
+    for step in 0..100 {
+      expect uncorrected(spring, time + step * 50ms).position == target
+    }
+  }
+}
