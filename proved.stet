@@ -28,14 +28,9 @@ pub proof fn a_settled_number_stays_near(spring: Spring<F64>, now: Duration, lat
   claim (spring.state_at(later).position - spring.target).abs() <= spring.tolerance
 
   subtracts(spring.state_at(later).position, spring.target)
-  a_target_is_finite(spring)
-  subtracts(spring.target, spring.target)
 }
 
-proof fn subtracts(a: F64, b: F64) {
-  claim identical(a + b * -1.0, a - b)
-  claim if a.is_finite() { (a - a).abs() == 0.0 }
-}
+proof fn subtracts(a: F64, b: F64) { claim identical(a + b * -1.0, a - b) }
 
 pub proof fn a_target_is_finite(spring: Spring<F64>) { claim spring.target.is_finite() }
 
