@@ -9,14 +9,16 @@
 2. Changing the target never makes my value jump or jerk: its position and velocity carry on from what they were.
 3. How often I look, and when, never changes the path.
 4. Looking a year ahead costs no more than looking a frame ahead.
-5. Once I'm told that a spring has settled, it stays within my tolerance, and stays settled, until I disturb it.
+5. Once I'm told that a spring has settled, it stays within my tolerance, and stays settled, until I disturb it, however my vector rounds.
 6. A bad number or time is refused, and leaves my spring as it was. I never get a NaN or an infinity back.
+7. A good number at a good time is accepted, unless it's so large that the motion could overflow.
 
 ## Other rules
 - A new spring accepts any time, even a negative one, and has settled at all of them.
 - `is_settled` is false, and doesn't fail, for a time before the last change.
 - Setting the target that a spring already has isn't a change, so it doesn't move `changed_at`. Two targets are the same if the vector's `length` of their difference is zero.
 - `set_state` is always a change, even if it's given the state that the spring is in.
+- When a settled spring's position is replaced by its target, its velocity is still the solution's.
 - Damping may be zero. Such a spring reports settling only if its whole swing is well within the tolerance.
 - A tolerance has to be finite and at least the smallest normal float, about 2.2e-308. Zero is refused.
 - A tuning is refused if its natural frequency is outside about 1e-154 to 1e154 per second, or its damping per unit of mass is over about 1e154.
