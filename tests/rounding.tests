@@ -50,3 +50,15 @@ test "an F32 from far away stays within a tolerance that's finer than its floats
     expect spring.state_at(time).position == target
   }
 }
+
+test "a slow fade of whole levels goes straight up, and is near its target once settled" {
+  tuning = Tuning.from_period(10m)
+  var fader = Spring.new(Pixels { x: 0 }, tuning, 4.0), exact = Spring.new(0.0, tuning, 4.0)
+  fader.set_target(Pixels { x: 40 }, 0s)
+  exact.set_target(40.0, 0s)
+  for second in 0..1200 {
+    now = second * 1s
+    expect fader.state_at(now + 1s).position.x - fader.state_at(now).position.x is 0 | 1
+    if fader.is_settled(now) { expect exact.state_at(now).position.is_near(40.0, 4.0) }
+  }
+}
