@@ -1,6 +1,6 @@
 // Vectors whose own rounding can be as large as the tolerance.
-import springs { Spring, State, Tuning }
-import ./helpers { Feel, Level, Pixels }
+import springs { Spring, State, Tuning, Vector }
+import ./helpers { Feel, Level, Pixels, Point, distance, origin, uncorrected }
 
 // The offset's term rounds to 1, and the velocity's, which should cancel most of it, rounds to 0.
 test "whole pixels whose terms round apart are on target once settled" {
@@ -60,5 +60,78 @@ test "a slow fade of whole levels goes straight up, and is near its target once 
     now = second * 1s
     expect fader.state_at(now + 1s).position.x - fader.state_at(now).position.x is 0 | 1
     if fader.is_settled(now) { expect exact.state_at(now).position.is_near(40.0, 4.0) }
+  }
+}
+
+// Fixed-point arithmetic, which cuts a factor to eight binary places and then cuts the product.
+data Fixed { x: Int, y: Int }
+
+Fixed is Vector {
+  fn plus(self, other: Fixed) -> Fixed { Fixed { x: @x + other.x, y: @y + other.y } }
+
+  fn scaled(self, factor: F64) -> Fixed {
+    parts = Int((factor * 256.0).trunc())
+    Fixed { x: @x * parts / 256, y: @y * parts / 256 }
+  }
+
+  fn length(self) -> F64 { F64(@x).hypot(F64(@y)) }
+}
+
+fn point(x: Int, y: Int) -> Point { Point { x: F64(x), y: F64(y) } }
+
+type Percent = Int where 1 <= it <= 300
+data Throw { damping: Percent, x: i8, y: i8, dx: Few, dy: Few }
+data Trial { tuning: Tuning, tolerance: F64, throw: Throw }
+
+// Tries a throw, and the same start from rest, at periods from 10 ms to about three hours.
+fn Throw.trials(self) -> List<Trial> {
+  var trials = List<Trial>()
+  for doublings in 0..=20 {
+    tuning = Tuning.from_period((1 << doublings) * 10ms, F64(@damping) / 100.0)
+    for tolerance in [0.5, 4.0, 30.0] {
+      trials.push(Trial { tuning, tolerance, throw: self })
+      trials.push(Trial { tuning, tolerance, throw: Throw { ..self, dx: 0, dy: 0 } })
+    }
+  }
+
+  trials
+}
+
+// Returns a spring that's let go at time zero, and heads for the origin.
+fn Trial.spring<V: Vector>(self, vector: fn(Int, Int) -> V) -> Spring<V> {
+  var spring = Spring.new(vector(0, 0), @tuning, @tolerance)
+  state = State { position: vector(@throw.x, @throw.y), velocity: vector(@throw.dx, @throw.dy) }
+  spring.set_state(state, 0s)
+  spring
+}
+
+// A settled read is corrected, so only the same throw in floats can show that a report was early.
+test "however a vector rounds, its true motion has settled when it reports so" (throw: Throw) {
+  for trial in throw.trials() {
+    exact = trial.spring(point)
+    pixels = trial.spring((x, y) => Pixels { x, y })
+    fixed = trial.spring((x, y) => Fixed { x, y })
+    for report in [pixels.settles_at, fixed.settles_at] {
+      time = report else panic("a damped spring settles")
+      for step in 0..12 {
+        // The other half of the tolerance is kept for rounding.
+        position = uncorrected(exact, time + time * step / 16).position
+        expect distance(position, origin) <= trial.tolerance / 2.0
+      }
+    }
+  }
+}
+
+test "whole pixels stay by the true path at any speed, even as they settle" (throw: Throw) {
+  for trial in throw.trials() {
+    exact = trial.spring(point)
+    pixels = trial.spring((x, y) => Pixels { x, y })
+    time = pixels.settles_at else panic("a damped spring settles")
+    for step in 0..=16 {
+      // Each coordinate is the sum of two rounded terms, so it can be a whole pixel out.
+      now = time * step / 8
+      at = pixels.state_at(now).position
+      expect distance(point(at.x, at.y), uncorrected(exact, now).position) <= 2.0.sqrt()
+    }
   }
 }
