@@ -9,7 +9,7 @@
 2. Changing the target never makes my value jump or jerk: its position and velocity carry on from what they were.
 3. How often I look, and when, never changes the path.
 4. Looking a year ahead costs no more than looking a frame ahead.
-5. Once I'm told that a spring has settled, it stays within my tolerance, and stays settled, until I disturb it, however my vector rounds.
+5. Once I'm told that a spring has settled, it stays within my tolerance, and stays settled, until I disturb it, however my vector rounds. The real mass has settled by then too.
 6. A bad number or time is refused, and leaves my spring as it was. I never get a NaN or an infinity back.
 7. A good number at a good time is accepted, unless it's so large that the motion could overflow.
 

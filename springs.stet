@@ -15,7 +15,8 @@ pub type Tuning = tuning.Tuning
 pub type TuningError = tuning.TuningError
 
 // What a spring needs of the value that it moves. Sums and products may round, even to whole
-// numbers, but they need room for negative values, and `scaled(-1.0)` has to negate exactly.
+// numbers, but they need room for negative values. Scaling by a whole number may round only as a
+// float does, and `scaled(-1.0)` has to negate exactly.
 pub trait Vector: Owned + Copy {
   plus(self, other: Self) -> Self
   scaled(self, factor: F64) -> Self
@@ -180,7 +181,7 @@ fn launch<V: Vector>(
   if could_overflow(target, offset, start.velocity, tuning) { fail :not_finite }
 
   distance = offset.length()
-  drift_speed = start.velocity.plus(offset.scaled(tuning.decay_rate)).length()
+  drift_speed = drift_speed_limit(offset, start.velocity, tuning.decay_rate)
   seconds = tuning.settling_time(distance, drift_speed, share_of_tolerance * tolerance)
 
   // A read at `now` returns `start` uncorrected, so it only counts as settled if it's near enough.
@@ -197,6 +198,14 @@ fn could_overflow<V: Vector>(target: V, offset: V, velocity: V, tuning: Tuning) 
     + offset.scaled(room * max(1.0, tuning.natural_frequency)).length()
     + velocity.scaled(room * max(1.0, 1.0 / tuning.natural_frequency)).length()
   not size.is_finite()
+}
+
+// Returns an upper limit on the length of `velocity + decay_rate * offset`. A vector of whole
+// numbers could round a fraction of its offset to nothing, and then settle early. So only the
+// rate's whole part goes through the vector, and the rest is added as a length.
+fn drift_speed_limit<V: Vector>(offset: V, velocity: V, decay_rate: F64) -> F64 {
+  whole = decay_rate.floor()
+  velocity.plus(offset.scaled(whole)).length() + (decay_rate - whole) * offset.length()
 }
 
 // Rounds up, so that a report is never early. Returns none if the time is out of range.

@@ -148,9 +148,9 @@ fn flush_to_zero(x: F64) -> F64 {
 }
 
 // Returns a number of seconds after which the offset is never longer than `radius`, or infinity if
-// there's none. `distance` and `drift_speed` are the lengths of the two vectors in the formula
-// above `response`. There |swing| <= 1 and |drift| <= min(t, longest_drift), so the offset stays
-// within
+// there's none. `distance` and `drift_speed` are at least the lengths of the two vectors in the
+// formula above `response`. There |swing| <= 1 and |drift| <= min(t, longest_drift), so the offset
+// stays within
 //
 //     exp(-decay_rate * t) * (distance + drift_speed * min(t, longest_drift))
 internal fn Tuning.settling_time(self, distance: F64, drift_speed: F64, radius: F64) -> F64 {

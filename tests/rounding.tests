@@ -7,9 +7,9 @@ test "whole pixels whose terms round apart are on target once settled" {
   home = Pixels { x: 0 }
   var spring = Spring.new(home, Tuning.from_period(400ms), 0.5)
   spring.set_state(State { position: Pixels { x: 2 }, velocity: Pixels { x: -30 } }, 0s)
-  expect spring.settles_at == 138_028us
+  expect spring.settles_at == 139_886us
   for ms in 0..500 {
-    expect spring.state_at(138_028us + ms * 1ms).position == home
+    expect spring.state_at(139_886us + ms * 1ms).position == home
   }
 }
 
