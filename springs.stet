@@ -17,6 +17,10 @@ pub type TuningError = tuning.TuningError
 // What a spring needs of the value that it moves. Sums and products may round, even to whole
 // numbers, but they need room for negative values. Scaling by a whole number may round only as a
 // float does, and `scaled(-1.0)` has to negate exactly.
+//
+// Each change is checked for overflow in this arithmetic. So a type that panics on overflow needs
+// room for 4 * target, 4 * offset * max(1, frequency) and 4 * velocity * max(1, 1 / frequency),
+// where the offset is from the target, and the frequency is tau / period or sqrt(stiffness / mass).
 pub trait Vector: Owned + Copy {
   plus(self, other: Self) -> Self
   scaled(self, factor: F64) -> Self

@@ -33,3 +33,36 @@ test "a motion near the largest float is refused, or else stays finite" {
   expect_refused_or_finite(F64.max_value(), frequency, damping_ratio)
   expect_refused_or_finite(Level { value: F32.max_value() }, frequency, damping_ratio)
 }
+
+// Its arithmetic panics where a float's would give an infinity.
+data Short { value: i16 }
+
+Short is Vector {
+  fn plus(self, other: Short) -> Short { Short { value: @value + other.value } }
+
+  fn scaled(self, factor: F64) -> Short {
+    Short { value: i16(Int((F64(@value) * factor).round())) }
+  }
+
+  fn length(self) -> F64 { F64(@value).abs() }
+}
+
+test "an integer needs no more room than `Vector` says" {
+  frequency = each(0.01, 1.0, 15.7)
+  tuning = Tuning.new(frequency * frequency, 2.0 * each(0.0, 1.0, 3.0) * frequency)
+  quarter = Short { value: i16.max_value() / 4 }
+  offset = Short { value: i16(Int((F64(quarter.value) / max(frequency, 1.0)).floor())) }
+  speed = Short { value: i16(Int((F64(quarter.value) * min(frequency, 1.0)).floor())) }
+
+  var spring = Spring.new(quarter, tuning, 0.5)
+  state = State {
+    position: quarter.plus(offset.scaled(each(1.0, -1.0))),
+    velocity: speed.scaled(each(1.0, -1.0)),
+  }
+
+  spring.set_state(state, 0s)
+  expect spring.state_at(0s) == state
+
+  step = Duration.from_float_seconds(0.4 / frequency) else panic("the step is in range")
+  for i in 1..=16 { expect spring.state_at(i * step) succeeds }
+}
