@@ -3,7 +3,7 @@
 ## Open questions about the spec
 - **What is a spring's state before its last change?** The spec says "whatever time the caller passes in", and also that a spring follows one path. A spring keeps no history, and running its present motion backward would give a path that it never took. So it refuses a time before its last change, whether to read or to change it. Any other time is accepted, in any order.
 - **Does the tolerance cover velocity too?** It's taken to be a distance from the target, and nothing else.
-- **Do whole numbers have to follow a target that keeps changing?** A spring keeps its state in the caller's type, so each change rounds it. On a 400 ms spring at 120 frames a second, a pixel value whose target flips between 8 and 9 never leaves 0. Nor does a 60 s fader at 43 frames a second whose target flips between 254 and 255. An `F32` on a ten-minute spring with a change every millisecond stops 0.6 short of that. README.md advises floats. The alternative is to ask the caller for a finer type to keep the state in.
+- **Do whole numbers have to follow a target that keeps changing?** A spring keeps its state in the caller's type, so each change rounds it. On a 400 ms spring at 120 frames a second, a pixel value whose target flips between 8 and 9 never leaves 0. Nor does a 60 s fader at 43 frames a second whose target flips between 254 and 255. An `F32` on a ten-minute spring with such a change every millisecond is still 0.6 short after 50 minutes. README.md advises floats. The alternative is to ask the caller for a finer type to keep the state in.
 - **Should a type that's too narrow be refused?** It's taken not to be a vector, and README.md warns of it, but nothing checks. A saturating `u8` fader at 200 ignores a target of 0, and jumps to 250 when it's given 50. An `i16` that's sent 1000 pixels on a 400 ms spring panics in the overflow check. A new error could refuse most unsigned values, but to know a type's range would take a fourth function on `Vector`.
 
 ## Rules that must always hold
