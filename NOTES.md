@@ -1,26 +1,37 @@
 # Notes
 
 ## Open questions about the spec
-- **What is a spring's state before its last change?** The spec says "whatever time the caller passes in", and also that a spring follows one path. A spring keeps no history, and running its present motion backward would give a path that it never took. So it refuses a time before its last change, whether to read or to change it. Any other time is accepted, in any order.
-- **Does the tolerance cover velocity too?** It's taken to be a distance from the target, and nothing else.
-- **Do whole numbers have to follow a target that keeps changing?** A spring keeps its state in the caller's type, so each change rounds it. On a 400 ms spring at 120 frames a second, a pixel value whose target flips between 8 and 9 never leaves 0. Nor does a 60 s fader at 43 frames a second whose target flips between 254 and 255. An `F32` on a ten-minute spring with such a change every millisecond is still 0.6 short after 50 minutes. README.md advises floats. The alternative is to ask the caller for a finer type to keep the state in.
-- **Should a type that's too narrow be refused?** It's taken not to be a vector, and README.md warns of it, but nothing checks. A saturating `u8` fader at 200 ignores a target of 0, and jumps to 250 when it's given 50. An `i16` that's sent 1000 pixels on a 400 ms spring panics in the overflow check. A new error could refuse most unsigned values, but to know a type's range would take a fourth function on `Vector`.
+None.
 
 ## Rules that must always hold
 1. My value is where a real mass on a damped spring would be, whether the spring bounces, eases in, or is a hair from critical damping, up to my vector's rounding at each change and read.
-2. Changing the target never makes my value jump or jerk: its position and velocity carry on from what they were.
+2. Changing the target or the tuning, by hand or by a cue, never makes my value jump or jerk: its position and velocity carry on from what they were.
 3. How often I look, and when, never changes the path.
 4. Looking a year ahead costs no more than looking a frame ahead.
 5. Once I'm told that a spring has settled, it stays within my tolerance, and stays settled, until I disturb it, however my vector rounds. The real mass has settled by then too.
 6. A bad number or time is refused, and leaves my spring as it was. I never get a NaN or an infinity back.
-7. A good number at a good time is accepted, unless it's so large that the motion could overflow.
+7. A good number at a good time is accepted, unless it's so large that the motion could overflow, now or after a waiting cue.
+8. A spring with cues takes exactly the path that it would take if I made each change by hand at its time, for any vector.
+9. Adding, replacing or cancelling a cue never changes the path up to that cue's time.
+10. A refusal leaves my cues as they were too, and no read fails because of a cue.
+11. A spring isn't settled while a cue is waiting.
+12. A spring that's fed cues all day doesn't grow, and one that takes no cues never allocates.
 
 ## Other rules
+- A spring keeps no history, so a time before its last change is refused, whether to read it, to change it, or to add or cancel cues.
+- The tolerance is a distance from the target, and doesn't cover velocity.
 - A new spring accepts any time, even a negative one, and has settled at all of them.
 - `is_settled` is false, and doesn't fail, for a time before the last change.
-- Setting the target that a spring already has isn't a change, so it doesn't move `changed_at`. Two targets are the same if the vector's `length` of their difference is zero.
+- Setting the target or the tuning that a spring already has isn't a change, so it doesn't move `changed_at`. Two targets are the same if the vector's `length` of their difference is zero, and two tunings if they're `==`.
 - `set_state` is always a change, even if it's given the state that the spring is in.
 - When a settled spring's position is replaced by its target, its velocity is still the solution's.
 - Damping may be zero. Such a spring reports settling only if its whole swing is well within the tolerance.
 - A tolerance has to be finite and at least the smallest normal float, about 2.2e-308. Zero is refused.
 - A tuning is refused if its natural frequency is outside about 1e-154 to 1e154 per second, or its damping per unit of mass is over about 1e154.
+- A fade's share can be any float strictly between 0 and 1. One under about 2e-305 leaves none of the distance at the fade time.
+- A cue's target and tuning take effect together, so only the motion with both is checked for overflow.
+- Every accepted cue, and every other call that changes something, lets go of the cues due by then. A call that changes nothing lets go of none. That's setting the target or the tuning in force, or cancelling when no cue is waiting.
+- A cue for the target and the tuning that are in force when it falls due isn't a change, so letting go of it doesn't move `changed_at`. It still waits, and keeps the spring from being settled until its time.
+- A cue that's dated at the present comes after one that's due at that same time, and doesn't replace it.
+- A cue that replaces another replaces all of it, so the old one's tuning is gone too.
+- If a cue is dated before its present, and that present is before the last change, the error is `:before_last_change`.
