@@ -155,6 +155,28 @@ pub fn Spring.set_target(edit self, target: V, now: Duration) fails SpringError 
   self = launch(@state_at(now), target, now, @tuning, @tolerance)
 }
 
+// Moves with a tuning from `now` on, with the position and velocity that the spring has then. The
+// tuning that it already has changes nothing.
+pub fn Spring.set_tuning(edit self, tuning: Tuning, now: Duration) fails SpringError {
+  claim if succeeds { identical(@state_at(now), (old self).state_at(now)) }
+  claim if succeeds {
+    if tuning == old @tuning {
+      identical(self, old self)
+    } else {
+      identical(@tuning, tuning) and @changed_at == now
+    }
+  }
+
+  claim identical(@target, old @target) and identical(@tolerance, old @tolerance)
+  claim (fails :before_last_change) == (now < old @changed_at)
+  claim if fails { identical(self, old self) }
+
+  if now < @changed_at { fail :before_last_change }
+  if tuning == @tuning { return }
+
+  self = launch(@state_at(now), @target, now, tuning, @tolerance)
+}
+
 // Puts the value somewhere, with some velocity, as when a finger lets go of a panel. It keeps its
 // target.
 pub fn Spring.set_state(edit self, state: State<V>, now: Duration) fails SpringError {

@@ -16,6 +16,8 @@ pub type Tuning {
   regime: Regime,
 }
 
+Tuning is Equal
+
 // An underdamped spring has the angular frequency of its swings, and an overdamped one has the gap
 // between its two rates of decay. Both go to zero at critical damping.
 type Regime = underdamped(F64) | critical | overdamped(F64)

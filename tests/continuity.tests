@@ -43,7 +43,11 @@ data Amount { hundredths: Hundredths, decade: Decade }
 
 fn Amount.times(self, scale: F64) -> F64 { F64(@hundredths) / 100.0 * 10.0.powi(@decade) * scale }
 
-type Change = aim(Amount) | fling(Amount, Amount)
+fn rates_for(speed: Decade, ratio: Ratio) -> Rates {
+  Rates { frequency: 1.7 * 10.0.powi(speed), damping_ratio: damping_ratios[ratio] }
+}
+
+type Change = aim(Amount) | fling(Amount, Amount) | retune(Decade, Ratio)
 type Changes = List<(Change, u16)> where 1 <= it.size <= 6
 
 test "a value leaves every change smoothly, at any speed and size" (
@@ -52,7 +56,7 @@ test "a value leaves every change smoothly, at any speed and size" (
   size: Scale,
   changes: Changes,
 ) {
-  rates = Rates { frequency: 1.7 * 10.0.powi(speed), damping_ratio: damping_ratios[ratio] }
+  var rates = rates_for(speed, ratio)
   scale = 10.0.powi(size)
   var spring = Spring.new(0.0, rates.tuning(), scale / 100.0), now = -1s
   for (change, wait) in changes {
@@ -66,6 +70,11 @@ test "a value leaves every change smoothly, at any speed and size" (
       :fling(position, velocity) => {
         from = State { position: position.times(scale), velocity: velocity.times(scale) }
         spring.set_state(from, now)
+      }
+      :retune(new_speed, new_ratio) => {
+        if rates_for(new_speed, new_ratio) == rates { continue }
+        rates = rates_for(new_speed, new_ratio)
+        spring.set_tuning(rates.tuning(), now)
       }
     }
 

@@ -63,3 +63,6 @@ pub fn uncorrected<V: Vector + Equal>(spring: Spring<V>, now: Duration) -> State
   if now > spring.changed_at { expect state == spring.solution_at(now) }
   state
 }
+
+// Compares a number with a figure that's given to four decimal places.
+pub fn rounds_to(x: F64, figure: F64) -> Bool { x.is_near(figure, 0.00005) }
