@@ -28,7 +28,7 @@ None.
 - Damping may be zero. Such a spring reports settling only if its whole swing is well within the tolerance.
 - A tolerance has to be finite and at least the smallest normal float, about 2.2e-308. Zero is refused.
 - A tuning is refused if its natural frequency is outside about 1e-154 to 1e154 per second, or its damping per unit of mass is over about 1e154.
-- A fade's share can be any float strictly between 0 and 1. One under about 2e-305 leaves none of the distance at the fade time.
+- A fade's share can be any float strictly between 0 and 1. With one under about 1e-298, even less than that may be left at the fade time, since the solution underflows.
 - A cue's target and tuning take effect together, so only the motion with both is checked for overflow.
 - Every accepted cue, and every other call that changes something, lets go of the cues due by then. A call that changes nothing lets go of none. That's setting the target or the tuning in force, or cancelling when no cue is waiting.
 - A cue for the target and the tuning that are in force when it falls due isn't a change, so letting go of it doesn't move `changed_at`. It still waits, and keeps the spring from being settled until its time.

@@ -13,6 +13,7 @@ import ./tuning
 
 pub type Tuning = tuning.Tuning
 pub type TuningError = tuning.TuningError
+pub type FadeError = tuning.FadeError
 
 // What a spring needs of the value that it moves. Sums and products may round, even to whole
 // numbers, but they need room for negative values. Scaling by a whole number may round only as a

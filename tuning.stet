@@ -36,6 +36,18 @@ TuningError is Shown {
   }
 }
 
+// These aren't cases of TuningError, since callers' matches on that would stop compiling.
+pub type FadeError = bad_fade_time | bad_share
+
+FadeError is Shown {
+  fn text(self) -> Text {
+    match self {
+      :bad_fade_time => "a fade's time must be more than zero"
+      :bad_share => "the share that a fade leaves must be more than 0 and less than 1"
+    }
+  }
+}
+
 // These are the frequencies for which it's proved that a spring accepts good changes.
 internal spec fn Tuning.is_ordinary(self) -> Bool { 1e-12 <= @natural_frequency <= 1e12 }
 
@@ -63,6 +75,33 @@ pub fn Tuning.from_period(period: Duration, damping_ratio: F64 = 1.0) -> Tuning 
 
   natural_frequency = tau / period.float_seconds()
   from_rates(natural_frequency, damping_ratio * natural_frequency)
+}
+
+// Tunes a critically damped spring so that a move from rest has a share of its distance left after
+// a time. A share of 0.01 makes it 99% done by then.
+pub fn Tuning.from_fade(time: Duration, share: F64) -> Tuning fails FadeError {
+  claim succeeds == (time > 0s and 0.0 < share < 1.0)
+
+  if time <= 0s { fail :bad_fade_time }
+  if not (0.0 < share < 1.0) { fail :bad_share }
+
+  // This is from about 1e-20 to 1e9, so it's well inside the range that `from_rates` checks.
+  rate = decays_to_leave(share) / time.float_seconds()
+  Tuning { natural_frequency: rate, decay_rate: rate, regime: :critical }
+}
+
+// A critically damped move from rest has (1 + u) * exp(-u) of its distance left, where u is
+// decay_rate * t. This finds the u that leaves a share, by Newton's method on the logarithms:
+//
+//     u - ln(1 + u) = -ln(share)
+fn decays_to_leave(share: F64) -> F64 {
+  goal = -share.ln()
+
+  // The left side is convex, and this guess is too high by under 16%. So each round stays above the
+  // answer and doubles its correct digits, and four are enough for any share.
+  var u = goal + (2.0 * goal).sqrt()
+  for _ in 0..4 { u -= (u - u.log1p() - goal) * (1.0 + u) / u }
+  u
 }
 
 fn from_rates(natural_frequency: F64, damping_rate: F64) -> Tuning fails TuningError {

@@ -201,3 +201,38 @@ test "the motion isn't cut short while a float can still hold it" {
   damping_ratio = each(0.9, 1.0, 1.001)
   expect_plain(tuned(10.0, damping_ratio), 10.0, damping_ratio, [150.0, 400.0, 690.0])
 }
+
+// The expected values solve (1 + u) * exp(-u) = share, by bisection at 60 digits.
+test "a fade is the critically damped spring that leaves its share" {
+  (share, rate) = each(
+    (5e-324, 751.0628918746461),
+    (1e-100, 235.72541016192412),
+    (0.01, 6.638352067993813),
+    (0.5, 1.6783469900166605),
+    (0.99, 0.148554740253266),
+    (0.9999999999999999, 1.4901161267862523e-8),
+  )
+  tuning = Tuning.from_fade(1s, share)
+  expect tuning.decay_rate.is_near(rate, 1e-15 * (1.0 + rate))
+  expect tuning == from_rates(tuning.decay_rate, tuning.decay_rate) and tuning.regime is :critical
+}
+
+test "a fade of any length leaves just its share, however near that is to 0 or 1" {
+  time = each(1us, 17ms, 3s, Duration.from_seconds(Int.max_value()))
+  small = List.filled_by(304, i => 10.0.powi(-1 - i))
+  middling = List.filled_by(999, i => F64(i + 1) / 1000.0)
+  large = List.filled_by(53, i => 1.0 - 0.5.powi(i + 1))
+  for share in small + middling + large {
+    tuning = Tuning.from_fade(time, share)
+    left = tuning.response(time.float_seconds()).offset_from_offset
+
+    // `response` drops a subnormal factor, which it would have multiplied by the rate.
+    underflow = tuning.decay_rate * F64.smallest_normal()
+    expect left.is_near(share, 1e-15 * (1.0 - share.ln()) * share + underflow)
+  }
+}
+
+test "a fade whose time isn't positive, or whose share isn't between 0 and 1, is refused" {
+  expect Tuning.from_fade(each(0s, -1s), 0.01) fails :bad_fade_time
+  expect Tuning.from_fade(3s, each(0.0, 1.0, F64.nan(), -0.5, 2.0, F64.infinity())) fails :bad_share
+}
