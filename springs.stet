@@ -9,11 +9,15 @@ pub module
 
 must not panic
 
+import ./cues
 import ./tuning
 
 pub type Tuning = tuning.Tuning
 pub type TuningError = tuning.TuningError
 pub type FadeError = tuning.FadeError
+pub type CuedSpring<V: Vector> = cues.CuedSpring<V>
+pub type Cue<V: Vector> = cues.Cue<V>
+pub type CueInThePast = cues.CueInThePast
 
 // What a spring needs of the value that it moves. Sums and products may round, even to whole
 // numbers, but they need room for negative values. Scaling by a whole number may round only as a
@@ -151,7 +155,7 @@ pub fn Spring.set_target(edit self, target: V, now: Duration) fails SpringError 
   claim if fails { identical(self, old self) }
 
   if now < @changed_at { fail :before_last_change }
-  if difference(target, @target).length() == 0.0 { return }
+  if @has_target(target) { return }
 
   self = launch(@state_at(now), target, now, @tuning, @tolerance)
 }
@@ -192,6 +196,24 @@ pub fn Spring.set_state(edit self, state: State<V>, now: Duration) fails SpringE
   if now < @changed_at { fail :before_last_change }
 
   self = launch(state, @target, now, @tuning, @tolerance)
+}
+
+// Returns what `set_target` and `set_tuning` would make of the spring. It sets both at once, so
+// that a cue isn't refused for the overflow of a motion that has only one of them, and never
+// happens.
+internal fn Spring.steered(self, target: V, tuning: Tuning, now: Duration) -> Spring<V>
+    fails SpringError {
+  if not @has_target(target) {
+    return launch(@state_at(now), target, now, tuning, @tolerance)
+  }
+
+  var spring = copy self
+  spring.set_tuning(tuning, now)
+  spring
+}
+
+internal fn Spring.has_target(self, target: V) -> Bool {
+  difference(target, @target).length() == 0.0
 }
 
 // Returns a spring that's in a given state at a given time. Every spring is made here.

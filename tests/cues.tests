@@ -1,0 +1,114 @@
+import springs { Cue, CueInThePast, CuedSpring, Spring, Tuning }
+import ./helpers { rounds_to }
+
+fn fader() -> CuedSpring<F64> { CuedSpring.new(Spring.new(0.0, Tuning.from_period(1s), 0.5)) }
+
+fn fade_up() -> Cue<F64> {
+  Cue { time: 2s, target: 255.0, tuning: Tuning.from_fade(3s, 0.01) }
+}
+
+const blackout = Cue { time: 4s, target: 0.0 }
+
+fn the_show() -> CuedSpring<F64> {
+  var show = fader()
+  show.add_cue(blackout, 0s)
+  show.add_cue(fade_up(), 0s)
+  show
+}
+
+fn is_at(spring: CuedSpring<F64>, now: Duration, figure: F64) -> Bool {
+  rounds_to(spring.state_at(now).position, figure)
+}
+
+fn expect_the_show(show: CuedSpring<F64>) {
+  for (now, figure) in [(6s, 16.1974), (1s, 0.0), (3s, 165.3765), (4s, 238.4428), (5s, 87.0735)] {
+    expect is_at(show, now, figure)
+  }
+
+  expect not show.is_settled(1s) and show.target_at(1s) == 0.0
+  expect show.waiting_at(1s) == [fade_up(), blackout]
+  expect show.target_at(3s) == 255.0 and show.waiting_at(3s) == [blackout]
+  expect show.settles_at() is some(time) and time > 6s
+  expect show.is_settled(20s)
+}
+
+test "a show follows its cues, whatever order it's read in" { expect_the_show(the_show()) }
+
+test "a cue is due from its time on, and one with no tuning keeps the one in force" {
+  show = the_show()
+  expect show.waiting_at(2s - 1us).size == 2 and show.waiting_at(2s).size == 1
+  expect show.target_at(2s - 1us) == 0.0 and show.target_at(2s) == 255.0
+  expect show.tuning_at(2s - 1us) == Tuning.from_period(1s)
+  expect show.tuning_at(each(2s, 4s, 1h)) == Tuning.from_fade(3s, 0.01)
+}
+
+test "a cue for the same time as a waiting one replaces it, tuning and all" {
+  var show = the_show()
+  show.add_cue(Cue { time: 2s, target: 128.0 }, 1s)
+  expect show.waiting_at(1s).size == 2
+  expect is_at(show, 3s, 126.2591) and is_at(show, 4.5s, 22.9084)
+}
+
+test "a cue for the present takes effect at once, after one that's due then" {
+  var show = the_show()
+  show.add_cue(Cue { time: 2s, target: 128.0 }, 2s)
+  expect show.target_at(2s) == 128.0 and show.tuning_at(2s) == Tuning.from_fade(3s, 0.01)
+  expect show.changed_at() == 2s and show.waiting_at(2s) == [blackout]
+}
+
+test "a cue in the past or with a bad number is refused, and the show goes on" {
+  var show = the_show()
+  expect show.add_cue(Cue { time: 2.5s, target: 9.0 }, 3s) fails CueInThePast {}
+  for target in [F64.nan(), 1e308, F64.infinity()] {
+    expect show.add_cue(Cue { time: each(3s, 4s, 5s), target }, 3s) fails :not_finite
+  }
+
+  expect_the_show(show)
+  expect show == the_show()
+}
+
+test "adding a cue lets go of those that are due, and doesn't otherwise move the last change" {
+  var show = the_show()
+  encore = Cue { time: 9s, target: 9.0 }
+  show.add_cue(encore, 3s)
+  expect show.changed_at() == 2s and show.waiting_at(2s) == [blackout, encore]
+  expect show.state_at(1s) fails :before_last_change
+  expect show.target_at(1s) fails :before_last_change
+  expect show.tuning_at(1s) fails :before_last_change
+  expect show.waiting_at(1s) fails :before_last_change
+  expect show.add_cue(Cue { time: each(0s, 9s), target: 1.0 }, 1s) fails :before_last_change
+  expect show.add_cue(Cue { time: 2.5s, target: 1.0 }, 2s) succeeds
+}
+
+test "a spring at rest isn't settled while a cue waits, even one that changes nothing" {
+  var spring = fader()
+  expect spring.is_settled(1s)
+  spring.add_cue(Cue { time: 1h, target: each(0.0, 0.1) }, 1s)
+  expect not spring.is_settled(1s) and not spring.is_settled(1h - 1us)
+  expect spring.settles_at() == 1h and spring.is_settled(1h)
+}
+
+test "a cue is refused if it would make a later one overflow" {
+  var spring = fader()
+  spring.add_cue(Cue { time: 2s, target: 1e300 }, 0s)
+  before = spring
+  stiff = Cue { time: 1s, target: 0.0, tuning: Tuning.new(1e40, 0.0) }
+  expect spring.add_cue(stiff, 1s) fails :not_finite
+  expect spring == before
+}
+
+test "a cue's target is only checked with its own tuning" {
+  var spring = CuedSpring.new(Spring.new(0.0, Tuning.new(1e40, 0.0), 0.5))
+  spring.add_cue(Cue { time: 1s, target: 1e300, tuning: Tuning.from_period(1s) }, 0s)
+  expect spring.state_at(1h).position == 1e300
+}
+
+test "a spring follows 10,000 cues" {
+  var spring = fader()
+  for i in 1..=10_000 {
+    spring.add_cue(Cue { time: i * 500ms, target: F64(i % 2 * 255) }, 0s)
+  }
+
+  expect is_at(spring, 4999.75s, 130.9817) and is_at(spring, 5000.25s, 124.0183)
+  expect spring.is_settled(5000s + 24h * 365)
+}
