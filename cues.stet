@@ -88,6 +88,46 @@ pub fn CuedSpring.add_cue(edit self, cue: Cue<V>, now: Duration) fails SpringErr
   @let_go(now)
 }
 
+// Drops every cue that's waiting at `now`. The value carries on to the target in force then.
+pub fn CuedSpring.cancel_cues(edit self, now: Duration) fails SpringError {
+  @check_time(now)
+  due = @count_due(now)
+  if due < @stages.size { self = CuedSpring.new(@spring_after(due)) }
+}
+
+// These three are as for a Spring. They come after the cues that are due by `now`, and the waiting
+// ones take over from the new path.
+pub fn CuedSpring.set_target(edit self, target: V, now: Duration) fails SpringError {
+  @check_time(now)
+  var spring = copy @spring_after(@count_due(now))
+  if spring.has_target(target) { return }
+
+  spring.set_target(target, now)
+  @restart(spring, now)
+}
+
+pub fn CuedSpring.set_tuning(edit self, tuning: Tuning, now: Duration) fails SpringError {
+  @check_time(now)
+  var spring = copy @spring_after(@count_due(now))
+  if tuning == spring.tuning { return }
+
+  spring.set_tuning(tuning, now)
+  @restart(spring, now)
+}
+
+pub fn CuedSpring.set_state(edit self, state: State<V>, now: Duration) fails SpringError {
+  @check_time(now)
+  var spring = copy @spring_after(@count_due(now))
+  spring.set_state(state, now)
+  @restart(spring, now)
+}
+
+// Starts again from a spring that was changed at `now`, with the cues that are waiting then.
+fn CuedSpring.restart(edit self, take start: Spring<V>, now: Duration) fails SpringError {
+  stages = Deque.of(plan(start, @cues_from(@count_due(now))))
+  self = CuedSpring { start, stages }
+}
+
 fn CuedSpring.check_time(self, now: Duration) fails SpringError {
   if now < @changed_at() { fail :before_last_change }
 }

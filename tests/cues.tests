@@ -1,5 +1,5 @@
-import springs { Cue, CueInThePast, CuedSpring, Spring, Tuning }
-import ./helpers { rounds_to }
+import springs { Cue, CueInThePast, CuedSpring, Spring, State, Tuning }
+import ./helpers { Point, origin, rounds_to }
 
 fn fader() -> CuedSpring<F64> { CuedSpring.new(Spring.new(0.0, Tuning.from_period(1s), 0.5)) }
 
@@ -111,4 +111,70 @@ test "a spring follows 10,000 cues" {
 
   expect is_at(spring, 4999.75s, 130.9817) and is_at(spring, 5000.25s, 124.0183)
   expect spring.is_settled(5000s + 24h * 365)
+}
+
+test "a target that's set by hand comes after the due cues, and the waiting ones take over" {
+  var show = the_show()
+  show.set_target(100.0, 3s)
+  expect is_at(show, 3s, 165.3765) and rounds_to(show.state_at(3s).velocity, 136.5898)
+  expect is_at(show, 4s, 137.9199) and is_at(show, 6s, 7.6832)
+  expect show.state_at(2.5s) fails :before_last_change
+}
+
+test "a waiting cue with no tuning keeps one that's set by hand" {
+  var show = the_show()
+  show.set_tuning(Tuning.from_period(200ms), 3s)
+  expect is_at(show, 3s, 165.3765) and show.changed_at() == 3s
+  expect show.tuning_at(5s) == Tuning.from_period(200ms) and show.is_settled(5s)
+}
+
+test "a point is placed by hand between two cues" {
+  var spring = CuedSpring.new(Spring.new(origin, Tuning.from_period(400ms), 0.5))
+  bouncy = Tuning.from_period(400ms, 0.5)
+  spring.add_cue(Cue { time: 50ms, target: Point { x: 300.0, y: 400.0 } }, 0s)
+  spring.add_cue(Cue { time: 200ms, target: Point { x: 0.0, y: 400.0 }, tuning: bouncy }, 0s)
+  placed = State { position: Point { x: 10.0, y: 0.0 }, velocity: Point { x: 0.0, y: -500.0 } }
+  spring.set_state(placed, 100ms)
+  for (now, x, y) in [(200ms, 145.0193, 175.8396), (400ms, -11.1170, 444.7196)] {
+    at = spring.state_at(now).position
+    expect rounds_to(at.x, x) and rounds_to(at.y, y)
+  }
+}
+
+test "once its cues are cancelled, a value carries on to the target in force" {
+  var show = the_show()
+  show.cancel_cues(3s)
+  expect is_at(show, 5s, 252.45) and show.target_at(5s) == 255.0
+  expect show.waiting_at(2.5s).is_empty()
+  expect show.state_at(2.5s) == the_show().state_at(2.5s)
+  expect show.state_at(1s) fails :before_last_change
+  expect show.cancel_cues(1s) fails :before_last_change
+}
+
+test "a call that changes nothing lets go of no cues" {
+  var show = the_show()
+  show.set_target(255.0, 3s)
+  show.set_tuning(Tuning.from_fade(3s, 0.01), 3s)
+  show.cancel_cues(4s)
+  expect show == the_show()
+}
+
+test "a change by hand is refused if it would make a waiting cue overflow" {
+  var spring = fader()
+  spring.add_cue(Cue { time: 500ms, target: 1.0 }, 0s)
+  spring.add_cue(Cue { time: 2s, target: 1e200, tuning: Tuning.new(1e200, 0.0) }, 0s)
+  before = spring
+  expect spring.set_target(1e250, 1s) fails :not_finite
+  expect spring.set_state(State { position: 1e250, velocity: 0.0 }, 1s) fails :not_finite
+  expect spring == before
+
+  spring.add_cue(Cue { time: 2s, target: 1e300 }, 0s)
+  replaced = spring
+  expect spring.set_tuning(Tuning.new(1e40, 0.0), 1s) fails :not_finite
+  expect spring == replaced
+
+  // With the cue gone, there's nothing wrong with those numbers.
+  spring.cancel_cues(1s)
+  expect spring.set_target(1e250, 1s) succeeds
+  expect spring.set_tuning(Tuning.new(1e40, 0.0), 1s) succeeds
 }
