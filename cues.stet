@@ -132,8 +132,10 @@ fn CuedSpring.check_time(self, now: Duration) fails SpringError {
   if now < @changed_at() { fail :before_last_change }
 }
 
-// A binary search, since a Deque has none of its own.
+// A time past the last cue takes one step, and any other takes a binary search.
 fn CuedSpring.count_due(self, now: Duration) -> Size {
+  if @stages.last() is some(last) and last.cue.time <= now { return @stages.size }
+
   var low = 0, high = @stages.size
   while low < high {
     middle = low + (high - low) / 2
