@@ -20,12 +20,31 @@ CueInThePast is Shown {
 pub type CuedSpring<V: Vector> {
   // The spring as of the last change, before any of the cues.
   start: Spring<V>,
-  // In order of time, with no two at the same time.
   stages: Deque<Stage<V>>,
 }
+  claim is_in_order(@stages.items())
+  claim is_plan(@start, @stages.items())
 
 // A cue, and the spring from then until the next one.
 type Stage<V: Vector> { cue: Cue<V>, spring: Spring<V> }
+
+spec fn is_in_order<V: Vector>(stages: [Stage<V>]) -> Bool {
+  every j in 0..stages.size {
+    every i in 0..j { stages[i].cue.time < stages[j].cue.time }
+  }
+}
+
+// Each stage's spring is what its cue makes of the one before, so none is ever out of date.
+spec fn is_plan<V: Vector>(start: Spring<V>, stages: [Stage<V>]) -> Bool {
+  every i in 0..stages.size {
+    follows(if i == 0 { start } else { stages[i - 1].spring }, stages[i])
+  }
+}
+
+spec fn follows<V: Vector>(before: Spring<V>, stage: Stage<V>) -> Bool {
+  made = before.after(stage.cue) catch _ { return false }
+  identical(stage.spring, made)
+}
 
 // Carries on from a spring, which may be moving, with no cues yet.
 pub fn CuedSpring.new(take spring: Spring<V>) -> CuedSpring<V> {
@@ -41,23 +60,21 @@ pub fn CuedSpring.changed_at(self) -> Duration { @start.changed_at }
 // Returns the position and velocity, given every cue that's due by then. Times can come in any
 // order.
 pub fn CuedSpring.state_at(self, now: Duration) -> State<V> fails SpringError {
-  @spring_after(@count_due(now)).state_at(now)
+  claim fails == (now < @changed_at())
+
+  @spring_at(now).state_at(now)
 }
 
-pub fn CuedSpring.target_at(self, now: Duration) -> V fails SpringError {
-  @check_time(now)
-  @spring_after(@count_due(now)).target
-}
+pub fn CuedSpring.target_at(self, now: Duration) -> V fails SpringError { @spring_at(now).target }
 
 pub fn CuedSpring.tuning_at(self, now: Duration) -> Tuning fails SpringError {
-  @check_time(now)
-  @spring_after(@count_due(now)).tuning
+  @spring_at(now).tuning
 }
 
 // Returns the cues that aren't due yet, in order of time.
 pub fn CuedSpring.waiting_at(self, now: Duration) -> List<Cue<V>> fails SpringError {
   @check_time(now)
-  @cues_from(@count_due(now))
+  @cues_after(now)
 }
 
 // When it will report that it has settled, which is never before its last cue. It's none if it
@@ -76,30 +93,36 @@ pub fn CuedSpring.is_settled(self, now: Duration) -> Bool {
 // Plans a move for `now` or later, in place of any waiting cue for the same time. The cues after it
 // are planned again, so it's quickest to add them in order.
 pub fn CuedSpring.add_cue(edit self, cue: Cue<V>, now: Duration) fails SpringError | CueInThePast {
+  claim (fails :before_last_change) == (now < (old self).changed_at())
+  claim (fails CueInThePast) == ((old self).changed_at() <= now and cue.time < now)
+  claim if fails { identical(self, old self) }
+
   @check_time(now)
   if cue.time < now { fail CueInThePast {} }
 
-  // A cue that's already due isn't replaced, even by one for the same time.
-  kept = @count_due(max(now, cue.time - 1us))
-  planned = plan(@spring_after(kept), [cue] + @cues_from(@count_due(cue.time)))
+  // It comes after any cue that's already due, even one for the same time.
+  if cue.time == now { return @restart(@spring_at(now).after(cue), now) }
 
-  while @stages.size > kept { @stages.pop_back() }
-  for stage in take planned { @stages.push_back(stage) }
+  @insert(cue)
   @let_go(now)
 }
 
 // Drops every cue that's waiting at `now`. The value carries on to the target in force then.
 pub fn CuedSpring.cancel_cues(edit self, now: Duration) fails SpringError {
+  claim fails == (now < (old self).changed_at())
+  claim if fails { identical(self, old self) }
+
   @check_time(now)
-  due = @count_due(now)
-  if due < @stages.size { self = CuedSpring.new(@spring_after(due)) }
+  if @count_due(now) < @stages.size { self = CuedSpring.new(@spring_at(now)) }
 }
 
 // These three are as for a Spring. They come after the cues that are due by `now`, and the waiting
 // ones take over from the new path.
 pub fn CuedSpring.set_target(edit self, target: V, now: Duration) fails SpringError {
-  @check_time(now)
-  var spring = copy @spring_after(@count_due(now))
+  claim if succeeds { identical(@state_at(now), (old self).state_at(now)) }
+  claim if fails { identical(self, old self) }
+
+  var spring = copy @spring_at(now)
   if spring.has_target(target) { return }
 
   spring.set_target(target, now)
@@ -107,8 +130,10 @@ pub fn CuedSpring.set_target(edit self, target: V, now: Duration) fails SpringEr
 }
 
 pub fn CuedSpring.set_tuning(edit self, tuning: Tuning, now: Duration) fails SpringError {
-  @check_time(now)
-  var spring = copy @spring_after(@count_due(now))
+  claim if succeeds { identical(@state_at(now), (old self).state_at(now)) }
+  claim if fails { identical(self, old self) }
+
+  var spring = copy @spring_at(now)
   if tuning == spring.tuning { return }
 
   spring.set_tuning(tuning, now)
@@ -116,33 +141,62 @@ pub fn CuedSpring.set_tuning(edit self, tuning: Tuning, now: Duration) fails Spr
 }
 
 pub fn CuedSpring.set_state(edit self, state: State<V>, now: Duration) fails SpringError {
-  @check_time(now)
-  var spring = copy @spring_after(@count_due(now))
+  claim if succeeds { identical(@state_at(now), state) }
+  claim if fails { identical(self, old self) }
+
+  var spring = copy @spring_at(now)
   spring.set_state(state, now)
   @restart(spring, now)
 }
 
 // Starts again from a spring that was changed at `now`, with the cues that are waiting then.
 fn CuedSpring.restart(edit self, take start: Spring<V>, now: Duration) fails SpringError {
-  stages = Deque.of(plan(start, @cues_from(@count_due(now))))
+  proved require start.changed_at <= now
+  claim if succeeds { identical(@start, old start) and @count_due(now) == 0 }
+  claim if fails { identical(self, old self) }
+  claim never fails :before_last_change
+
+  stages = Deque.of(plan(start, @cues_after(now)))
   self = CuedSpring { start, stages }
+}
+
+// Puts a cue in its place, and plans the later ones again.
+fn CuedSpring.insert(edit self, cue: Cue<V>) fails SpringError {
+  proved require cue.time > @changed_at()
+  claim if fails { identical(self, old self) }
+  claim never fails :before_last_change
+
+  kept = @count_due(cue.time - 1us)
+  planned = plan(@spring_after(kept), [cue] + @cues_after(cue.time))
+  replace_tail(edit @stages, kept, planned)
+}
+
+// Forgets the cues that are due, and keeps the spring that they led to.
+fn CuedSpring.let_go(edit self, now: Duration) {
+  spec before = old self
+
+  claim identical(@start, before.spring_after(before.count_due(now)))
+  claim identical(@stages.items(), before.stages.items()[before.count_due(now)..])
+
+  due = @count_due(now)
+  @start = @spring_after(due)
+  for done in 0..due {
+    invariant identical(@stages.items(), before.stages.items()[done..])
+
+    @stages.pop_front()
+  }
 }
 
 fn CuedSpring.check_time(self, now: Duration) fails SpringError {
   if now < @changed_at() { fail :before_last_change }
 }
 
-// A time past the last cue takes one step, and any other takes a binary search.
-fn CuedSpring.count_due(self, now: Duration) -> Size {
-  if @stages.last() is some(last) and last.cue.time <= now { return @stages.size }
+// The spring that's in force at a time.
+fn CuedSpring.spring_at(self, now: Duration) -> read Spring<V> fails SpringError {
+  claim if succeeds { result.changed_at <= now }
 
-  var low = 0, high = @stages.size
-  while low < high {
-    middle = low + (high - low) / 2
-    if @stages[middle].cue.time <= now { low = middle + 1 } else { high = middle }
-  }
-
-  low
+  @check_time(now)
+  @spring_after(@count_due(now))
 }
 
 // The spring once a number of cues have been made.
@@ -152,26 +206,83 @@ fn CuedSpring.spring_after(self, count: Size) -> read Spring<V> {
   if count == 0 { @start } else { @stages[count - 1].spring }
 }
 
-fn CuedSpring.cues_from(self, first: Size) -> List<Cue<V>> {
-  require first <= @stages.size
+// A time past the last cue takes one step, and any other takes a binary search.
+fn CuedSpring.count_due(self, now: Duration) -> Size {
+  claim result <= @stages.size
+  claim every i in 0..@stages.size { (i < result) == (@stages[i].cue.time <= now) }
 
-  List.filled_by(@stages.size - first, i => @stages[first + i].cue)
+  if @stages.last() is some(last) and last.cue.time <= now { return @stages.size }
+
+  var low = 0, high = @stages.size
+  while low < high {
+    invariant 0 <= low <= high <= @stages.size
+    invariant low == 0 or @stages[low - 1].cue.time <= now
+    invariant high == @stages.size or @stages[high].cue.time > now
+
+    middle = low + (high - low) / 2
+    if @stages[middle].cue.time <= now { low = middle + 1 } else { high = middle }
+  }
+
+  low
 }
 
-// Forgets the cues that are due, and keeps the spring that they led to.
-fn CuedSpring.let_go(edit self, now: Duration) {
-  due = @count_due(now)
-  @start = @spring_after(due)
-  for _ in 0..due { @stages.pop_front() }
+fn CuedSpring.cues_after(self, time: Duration) -> List<Cue<V>> {
+  claim result.size == @stages.size - @count_due(time)
+  claim every i in 0..result.size { identical(result[i], @stages[@count_due(time) + i].cue) }
+  claim every cue in result { cue.time > time }
+  claim are_in_order(result)
+
+  due = @count_due(time)
+  List.filled_by(@stages.size - due, i => @stages[due + i].cue)
 }
 
-// Makes each cue in turn, and fails if any of them would be refused.
+spec fn are_in_order<V: Vector>(cues: [Cue<V>]) -> Bool {
+  every j in 0..cues.size {
+    every i in 0..j { cues[i].time < cues[j].time }
+  }
+}
+
+// Makes each cue in turn, and fails if any of their motions could overflow.
 fn plan<V: Vector>(from: Spring<V>, cues: [Cue<V>]) -> List<Stage<V>> fails SpringError {
+  proved require are_in_order(cues), every cue in cues { cue.time > from.changed_at }
+  claim if succeeds {
+    is_plan(from, result) and is_in_order(result) and result.size == cues.size
+  }
+
+  claim if succeeds {
+    every i in 0..cues.size { identical(result[i].cue, cues[i]) }
+  }
+
+  claim never fails :before_last_change
+
   var spring = copy from, stages = List<Stage<V>>()
-  for cue in cues {
-    spring = spring.steered(cue.target, cue.tuning else spring.tuning, cue.time)
+  for at, cue in cues {
+    invariant stages.size == at and is_plan(from, stages)
+    invariant identical(spring, if at == 0 { from } else { stages[at - 1].spring })
+    invariant at == 0 or spring.changed_at <= cues[at - 1].time
+    invariant every i in 0..at { identical(stages[i].cue, cues[i]) }
+
+    spring = spring.after(cue)
     stages.push(Stage { cue, spring })
   }
 
   stages
+}
+
+fn replace_tail<V: Vector>(edit items: Deque<Stage<V>>, kept: Size, take tail: List<Stage<V>>) {
+  proved require kept <= items.size
+  claim identical(items.items(), (old items).items()[..kept] + old tail)
+
+  while items.size > kept {
+    invariant kept <= items.size <= old items.size
+    invariant identical(items.items(), (old items).items()[..items.size])
+
+    items.pop_back()
+  }
+
+  for at, item in take tail {
+    invariant identical(items.items(), (old items).items()[..kept] + (old tail)[..at])
+
+    items.push_back(item)
+  }
 }

@@ -7,3 +7,9 @@ test "a spring that's fed cues all day holds only those that are waiting" {
     expect spring.stages.size == min(second + 1, 3)
   }
 }
+
+test "a cue keeps a tuning that's equal to its own, as `set_tuning` does, down to a zero's sign" {
+  var spring = CuedSpring.new(Spring.new(0.0, Tuning.from_period(1s, -0.0), 0.5))
+  spring.add_cue(Cue { time: 1s, target: 1.0, tuning: Tuning.from_period(1s, 0.0) }, 0s)
+  expect spring.tuning_at(1s).decay_rate.bits() == spring.tuning_at(0s).decay_rate.bits()
+}

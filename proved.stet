@@ -2,7 +2,7 @@
 // is proved for the types that the package uses it with, so these use a number, a point and
 // whole pixels.
 import cost
-import ./springs { Spring, State, Tuning, Vector }
+import ./springs { Cue, CuedSpring, Spring, State, Tuning, Vector }
 
 pub data Point { x: F64, y: F64 }
 
@@ -186,4 +186,61 @@ pub fn move_pixels(
 ) {
   spring.set_state(state, now)
   spring.set_target(target, now)
+}
+
+// A cue does to a spring just what its two calls do, made by hand at its time.
+fn make_by_hand<V: Vector>(edit spring: Spring<V>, cue: Cue<V>) {
+  claim if succeeds { identical(spring, (old spring).after(cue)) }
+
+  if cue.tuning is some(tuning) { spring.set_tuning(tuning, cue.time) }
+  spring.set_target(cue.target, cue.time)
+}
+
+fn use_cues<V: Vector>(edit spring: CuedSpring<V>, cue: Cue<V>, state: State<V>, now: Duration) {
+  var plain = Spring.new(cue.target, spring.tuning_at(now), spring.tolerance())
+  make_by_hand(edit plain, cue)
+  spring.add_cue(cue, now)
+  spring.set_state(state, now)
+  spring.set_target(spring.target_at(cue.time), now)
+  spring.set_tuning(plain.tuning, now)
+  spring.cancel_cues(now)
+  _ = (spring.state_at(now), spring.waiting_at(now), spring.is_settled(now))
+}
+
+pub fn cue_number(edit spring: CuedSpring<F64>, cue: Cue<F64>, state: State<F64>, now: Duration) {
+  use_cues(edit spring, cue, state, now)
+}
+
+pub fn cue_point(
+  edit spring: CuedSpring<Point>,
+  cue: Cue<Point>,
+  state: State<Point>,
+  now: Duration,
+) {
+  use_cues(edit spring, cue, state, now)
+}
+
+pub fn cue_pixels(
+  edit spring: CuedSpring<Pixels>,
+  cue: Cue<Pixels>,
+  state: State<Pixels>,
+  now: Duration,
+) {
+  use_cues(edit spring, cue, state, now)
+}
+
+pub fn read_cued_number(spring: CuedSpring<F64>, now: Duration) -> State<F64> {
+  claim never allocates
+
+  spring.state_at(now)
+}
+
+// A spring with no cues is still a plain value, which can be copied and changed without allocating.
+pub fn retune_a_copy(spring: Spring<F64>, tuning: Tuning, now: Duration) -> Spring<F64> {
+  claim cost.steps() <= 200
+  claim never allocates
+
+  var changed = copy spring
+  changed.set_tuning(tuning, now)
+  changed
 }

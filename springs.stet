@@ -198,18 +198,19 @@ pub fn Spring.set_state(edit self, state: State<V>, now: Duration) fails SpringE
   self = launch(state, @target, now, @tuning, @tolerance)
 }
 
-// Returns what `set_target` and `set_tuning` would make of the spring. It sets both at once, so
-// that a cue isn't refused for the overflow of a motion that has only one of them, and never
-// happens.
-internal fn Spring.steered(self, target: V, tuning: Tuning, now: Duration) -> Spring<V>
-    fails SpringError {
-  if not @has_target(target) {
-    return launch(@state_at(now), target, now, tuning, @tolerance)
-  }
+// Returns what making a cue by hand would make of the spring. It sets the target and the tuning at
+// once, so that a cue isn't refused for a motion that has only one of them, and never happens.
+internal fn Spring.after(self, cue: Cue<V>) -> Spring<V> fails SpringError {
+  claim if succeeds { @changed_at <= result.changed_at <= cue.time }
+  claim if succeeds { identical(result.state_at(cue.time), @state_at(cue.time)) }
+  claim (fails :before_last_change) == (cue.time < @changed_at)
 
-  var spring = copy self
-  spring.set_tuning(tuning, now)
-  spring
+  state = @state_at(cue.time)
+  new_target = if @has_target(cue.target) { none } else { cue.target }
+  new_tuning = if cue.tuning == @tuning { none } else { cue.tuning }
+  if new_target is none and new_tuning is none { return self }
+
+  launch(state, new_target else @target, cue.time, new_tuning else @tuning, @tolerance)
 }
 
 internal fn Spring.has_target(self, target: V) -> Bool {
