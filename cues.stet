@@ -3,6 +3,8 @@
 // Beside each cue is the Spring that there would be if it and the cues before it were made by hand.
 // So a read only has to find the last cue that's due, and any overflow is met when it's planned.
 
+part proofs/cues
+
 import ./springs { Spring, SpringError, State, Tuning, Vector }
 
 // A move that's due from its time on. With no tuning, it keeps the one in force when it falls due.
@@ -46,6 +48,19 @@ spec fn follows<V: Vector>(before: Spring<V>, stage: Stage<V>) -> Bool {
   identical(stage.spring, made)
 }
 
+// Up to and including a time, a changed spring reads as it did, wherever it can still be read.
+spec fn keeps_path<V: Vector>(
+  before: CuedSpring<V>,
+  after: CuedSpring<V>,
+  until: Duration,
+) -> Bool {
+  before.changed_at() <= after.changed_at() <= until and every time: Duration {
+    if after.changed_at() <= time <= until {
+      identical(after.state_at(time), before.state_at(time))
+    }
+  }
+}
+
 // Carries on from a spring, which may be moving, with no cues yet.
 pub fn CuedSpring.new(take spring: Spring<V>) -> CuedSpring<V> {
   CuedSpring { start: spring, stages: Deque() }
@@ -87,6 +102,10 @@ pub fn CuedSpring.settles_at(self) -> Duration? {
 // If this is true, no cue is waiting, and the position is within the tolerance of the target from
 // `now` until the spring is disturbed.
 pub fn CuedSpring.is_settled(self, now: Duration) -> Bool {
+  claim if result { now >= @changed_at() and @waiting_at(now).is_empty() }
+  claim if result { @spring_at(now).is_settled(now) }
+
+  proof changes_move_forward(self, @stages.size)
   @settles_at() is some(time) and now >= time
 }
 
@@ -96,12 +115,17 @@ pub fn CuedSpring.add_cue(edit self, cue: Cue<V>, now: Duration) fails SpringErr
   claim (fails :before_last_change) == (now < (old self).changed_at())
   claim (fails CueInThePast) == ((old self).changed_at() <= now and cue.time < now)
   claim if fails { identical(self, old self) }
+  claim if succeeds { keeps_path(old self, self, until: cue.time) }
+  claim if succeeds { @count_due(now) == 0 }
 
   @check_time(now)
   if cue.time < now { fail CueInThePast {} }
 
   // It comes after any cue that's already due, even one for the same time.
-  if cue.time == now { return @restart(@spring_at(now).after(cue), now) }
+  if cue.time == now {
+    proof letting_go_keeps_path(self, now)
+    return @restart(@spring_at(now).after(cue), now)
+  }
 
   @insert(cue)
   @let_go(now)
@@ -111,8 +135,13 @@ pub fn CuedSpring.add_cue(edit self, cue: Cue<V>, now: Duration) fails SpringErr
 pub fn CuedSpring.cancel_cues(edit self, now: Duration) fails SpringError {
   claim fails == (now < (old self).changed_at())
   claim if fails { identical(self, old self) }
+  claim if succeeds { @count_due(now) == @stages.size }
+  claim if succeeds and (old self).waiting_at(now).first() is some(first) {
+    keeps_path(old self, self, until: first.time)
+  }
 
   @check_time(now)
+  proof letting_go_keeps_path(self, now)
   if @count_due(now) < @stages.size { self = CuedSpring.new(@spring_at(now)) }
 }
 
@@ -163,12 +192,15 @@ fn CuedSpring.restart(edit self, take start: Spring<V>, now: Duration) fails Spr
 // Puts a cue in its place, and plans the later ones again.
 fn CuedSpring.insert(edit self, cue: Cue<V>) fails SpringError {
   proved require cue.time > @changed_at()
+  claim if succeeds { keeps_path(old self, self, until: cue.time) }
+  claim identical(@start, old @start)
   claim if fails { identical(self, old self) }
   claim never fails :before_last_change
 
   kept = @count_due(cue.time - 1us)
   planned = plan(@spring_after(kept), [cue] + @cues_after(cue.time))
   replace_tail(edit @stages, kept, planned)
+  proof new_tail_keeps_path(old self, self, cue.time)
 }
 
 // Forgets the cues that are due, and keeps the spring that they led to.
@@ -177,6 +209,10 @@ fn CuedSpring.let_go(edit self, now: Duration) {
 
   claim identical(@start, before.spring_after(before.count_due(now)))
   claim identical(@stages.items(), before.stages.items()[before.count_due(now)..])
+  claim before.changed_at() <= @changed_at()
+  claim every time: Duration {
+    if @changed_at() <= time { identical(@state_at(time), before.state_at(time)) }
+  }
 
   due = @count_due(now)
   @start = @spring_after(due)
@@ -185,6 +221,8 @@ fn CuedSpring.let_go(edit self, now: Duration) {
 
     @stages.pop_front()
   }
+
+  proof rest_keeps_path(before, self, now)
 }
 
 fn CuedSpring.check_time(self, now: Duration) fails SpringError {

@@ -203,6 +203,7 @@ pub fn Spring.set_state(edit self, state: State<V>, now: Duration) fails SpringE
 internal fn Spring.after(self, cue: Cue<V>) -> Spring<V> fails SpringError {
   claim if succeeds { @changed_at <= result.changed_at <= cue.time }
   claim if succeeds { identical(result.state_at(cue.time), @state_at(cue.time)) }
+  claim if succeeds { identical(result, self) or result.changed_at == cue.time }
   claim (fails :before_last_change) == (cue.time < @changed_at)
 
   state = @state_at(cue.time)

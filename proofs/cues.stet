@@ -1,0 +1,114 @@
+part of cues
+
+proof fn changes_move_forward<V: Vector>(spring: CuedSpring<V>, count: Size) {
+  require count <= spring.stages.size
+
+  claim spring.changed_at() <= spring.spring_after(count).changed_at
+
+  if count > 0 { changes_move_forward(spring, count - 1) }
+}
+
+// A spring that's let go of its due cues can be read from the last one that was a change. Any cues
+// after that one changed nothing, so the same Spring was in force all along.
+proof fn letting_go_keeps_path<V: Vector>(spring: CuedSpring<V>, now: Duration) {
+  spec due = spring.count_due(now)
+  spec kept = spring.spring_after(due)
+
+  claim spring.changed_at() <= kept.changed_at
+  claim every time: Duration {
+    if kept.changed_at <= time and spring.count_due(time) <= due {
+      identical(spring.spring_after(spring.count_due(time)), kept)
+    }
+  }
+
+  changes_move_forward(spring, due)
+  prove every time: Duration {
+    if kept.changed_at <= time and spring.count_due(time) <= due {
+      identical(spring.spring_after(spring.count_due(time)), kept)
+    }
+  } by {
+    same_since_last_change(spring, due, time)
+  }
+}
+
+proof fn same_since_last_change<V: Vector>(spring: CuedSpring<V>, count: Size, time: Duration) {
+  require spring.count_due(time) <= count <= spring.stages.size
+  require spring.spring_after(count).changed_at <= time
+
+  claim identical(spring.spring_after(spring.count_due(time)), spring.spring_after(count))
+
+  if count > spring.count_due(time) { same_since_last_change(spring, count - 1, time) }
+}
+
+proof fn rest_keeps_path<V: Vector>(before: CuedSpring<V>, after: CuedSpring<V>, now: Duration) {
+  spec due = before.count_due(now)
+
+  require identical(after.start, before.spring_after(due))
+  require identical(after.stages.items(), before.stages.items()[due..])
+
+  claim before.changed_at() <= after.changed_at()
+  claim every time: Duration {
+    if after.changed_at() <= time { identical(after.state_at(time), before.state_at(time)) }
+  }
+
+  letting_go_keeps_path(before, now)
+  prove every time: Duration {
+    if after.changed_at() <= time { identical(after.state_at(time), before.state_at(time)) }
+  } by {
+    spec count = before.count_due(time)
+    prove after.stages.size == before.stages.size - due
+    prove count <= due
+      or after.stages[count - due - 1].cue.time == before.stages[count - 1].cue.time
+    prove count < due
+      or count == before.stages.size
+      or after.stages[count - due].cue.time == before.stages[count].cue.time
+    prove due == before.stages.size or after.stages[0].cue.time == before.stages[due].cue.time
+    count_is(after, time, max(0, count - due))
+    prove identical(after.spring_at(time), before.spring_at(time))
+  }
+}
+
+// The stages before a time are the same, and the next one starts from where they lead at that time.
+proof fn new_tail_keeps_path<V: Vector>(
+  before: CuedSpring<V>,
+  after: CuedSpring<V>,
+  until: Duration,
+) {
+  spec kept = before.count_due(until - 1us)
+
+  require before.changed_at() < until, identical(after.start, before.start)
+  require kept < after.stages.size, after.stages[kept].cue.time == until
+  require identical(after.stages.items()[..kept], before.stages.items()[..kept])
+
+  claim keeps_path(before, after, until)
+
+  prove every time: Duration {
+    if before.changed_at() <= time <= until {
+      identical(after.state_at(time), before.state_at(time))
+    }
+  } by {
+    count_is(after, time - 1us, before.count_due(time - 1us))
+    a_cue_starts_from_the_path(before, time)
+    a_cue_starts_from_the_path(after, time)
+  }
+}
+
+// So the state at a time depends only on the cues that are dated before it.
+proof fn a_cue_starts_from_the_path<V: Vector>(spring: CuedSpring<V>, time: Duration) {
+  require spring.changed_at() <= time
+
+  claim identical(
+    spring.state_at(time),
+    spring.spring_after(spring.count_due(time - 1us)).state_at(time),
+  )
+
+  prove spring.count_due(time) <= spring.count_due(time - 1us) + 1
+}
+
+proof fn count_is<V: Vector>(spring: CuedSpring<V>, time: Duration, count: Size) {
+  require count <= spring.stages.size
+  require count == 0 or spring.stages[count - 1].cue.time <= time
+  require count == spring.stages.size or spring.stages[count].cue.time > time
+
+  claim spring.count_due(time) == count
+}
