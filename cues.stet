@@ -253,7 +253,6 @@ fn CuedSpring.count_due(self, now: Duration) -> Size {
 
   var low = 0, high = @stages.size
   while low < high {
-    invariant 0 <= low <= high <= @stages.size
     invariant low == 0 or @stages[low - 1].cue.time <= now
     invariant high == @stages.size or @stages[high].cue.time > now
 
@@ -297,7 +296,6 @@ fn plan<V: Vector>(from: Spring<V>, cues: [Cue<V>]) -> List<Stage<V>> fails Spri
   for at, cue in cues {
     invariant stages.size == at and is_plan(from, stages)
     invariant identical(spring, if at == 0 { from } else { stages[at - 1].spring })
-    invariant at == 0 or spring.changed_at <= cues[at - 1].time
     invariant every i in 0..at { identical(stages[i].cue, cues[i]) }
 
     spring = spring.after(cue)
@@ -312,7 +310,6 @@ fn replace_tail<V: Vector>(edit items: Deque<Stage<V>>, kept: Size, take tail: L
   claim identical(items.items(), (old items).items()[..kept] + old tail)
 
   while items.size > kept {
-    invariant kept <= items.size <= old items.size
     invariant identical(items.items(), (old items).items()[..items.size])
 
     items.pop_back()

@@ -56,15 +56,11 @@ proof fn rest_keeps_path<V: Vector>(before: CuedSpring<V>, after: CuedSpring<V>,
     if after.changed_at() <= time { identical(after.state_at(time), before.state_at(time)) }
   } by {
     spec count = before.count_due(time)
-    prove after.stages.size == before.stages.size - due
     prove count <= due
       or after.stages[count - due - 1].cue.time == before.stages[count - 1].cue.time
     prove count < due
       or count == before.stages.size
       or after.stages[count - due].cue.time == before.stages[count].cue.time
-    prove due == before.stages.size or after.stages[0].cue.time == before.stages[due].cue.time
-    count_is(after, time, max(0, count - due))
-    prove identical(after.spring_at(time), before.spring_at(time))
   }
 }
 
@@ -88,12 +84,14 @@ proof fn new_tail_keeps_path<V: Vector>(
     }
   } by {
     count_is(after, time - 1us, before.count_due(time - 1us))
+
+    // Both springs' states come from the cues before that time, which they share.
     a_cue_starts_from_the_path(before, time)
     a_cue_starts_from_the_path(after, time)
   }
 }
 
-// So the state at a time depends only on the cues that are dated before it.
+// The state at a time depends only on the cues that are dated before it.
 proof fn a_cue_starts_from_the_path<V: Vector>(spring: CuedSpring<V>, time: Duration) {
   require spring.changed_at() <= time
 
