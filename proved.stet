@@ -114,6 +114,15 @@ pub fn fling(edit spring: Spring<F64>, state: State<F64>, now: Duration, later: 
   proof follows_its_start(spring, later)
 }
 
+pub fn retune(edit spring: Spring<F64>, tuning: Tuning, now: Duration, later: Duration) {
+  claim if succeeds and tuning != old spring.tuning and later > now {
+    carries_on(spring, (old spring).state_at(now), now, later)
+  }
+
+  spring.set_tuning(tuning, now)
+  proof follows_its_start(spring, later)
+}
+
 proof fn follows_its_start(spring: Spring<F64>, later: Duration) {
   claim if later > spring.changed_at {
     carries_on(spring, spring.state_at(spring.changed_at), spring.changed_at, later)
@@ -155,6 +164,18 @@ pub fn accept_state(edit spring: Spring<F64>, state: State<F64>, now: Duration) 
   claim if not (state.position.is_finite() and state.velocity.is_finite()) { fails }
 
   spring.set_state(state, now)
+}
+
+pub fn accept_tuning(edit spring: Spring<F64>, tuning: Tuning, now: Duration) {
+  spec before = old spring
+
+  claim if can_change(before, now)
+      and tuning.is_ordinary()
+      and is_in_range(before.state_at(now), before.target) {
+    succeeds
+  }
+
+  spring.set_tuning(tuning, now)
 }
 
 // The limit doesn't depend on the time, so a long jump has the same one as a short jump.
