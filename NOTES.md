@@ -18,8 +18,6 @@ None.
 12. A spring that's fed cues all day doesn't grow, and one that takes no cues never allocates.
 
 ## Other rules
-- A spring keeps no history, so a time before its last change is refused, whether to read it, to change it, or to add or cancel cues.
-- The tolerance is a distance from the target, and doesn't cover velocity.
 - A new spring accepts any time, even a negative one, and has settled at all of them.
 - `is_settled` is false, and doesn't fail, for a time before the last change.
 - Setting the target or the tuning that a spring already has isn't a change, so it doesn't move `changed_at`. Two targets are the same if the vector's `length` of their difference is zero, and two tunings if they're `==`.
