@@ -21,14 +21,20 @@ fn expect_smooth(spring: Spring<F64>, rates: Rates, from: State<F64>, now: Durat
   for power in 0..24 {
     t = F64(1 << power) / 1e6
     state = spring.state_at(now + (1 << power) * 1us)
+
+    // A subnormal's rounding doesn't shrink with it, and the terms below multiply it by the time.
+    underflow = rounding * F64.smallest_normal() * (1.0 + t).powi(3)
     expect state.position.is_near(
       from.position + from.velocity * t + acceleration * t * t / 2.0,
       top_jerk * t * t * t / 6.0
-        + rounding * (from.position.abs() + spring.target.abs() + top_speed * t),
+        + rounding * (from.position.abs() + spring.target.abs() + top_speed * t)
+        + underflow,
     )
     expect state.velocity.is_near(
       from.velocity + acceleration * t,
-      top_jerk * t * t / 2.0 + rounding * (from.velocity.abs() + top_speed * rates.frequency * t),
+      top_jerk * t * t / 2.0
+        + rounding * (from.velocity.abs() + top_speed * rates.frequency * t)
+        + underflow,
     )
   }
 }
@@ -80,6 +86,18 @@ test "a value leaves every change smoothly, at any speed and size" (
 
     expect_smooth(spring, rates, from, now)
   }
+}
+
+test "a motion that has died away to subnormals leaves a new tuning smoothly" {
+  (fast, slow) = (rates_for(6, 2), rates_for(2, 0))
+  var spring = Spring.new(0.0, fast.tuning(), 1e-190)
+  spring.set_state(
+    State { position: Amount { hundredths: 13, decade: 1 }.times(10.0.powi(-188)), velocity: 0.0 },
+    0s,
+  )
+  from = spring.state_at(247us)
+  spring.set_tuning(slow.tuning(), 247us)
+  expect_smooth(spring, slow, from, 247us)
 }
 
 test "a value turns around smoothly at every size, whether or not it has settled" {
