@@ -1,10 +1,10 @@
 # Notes
 
 ## Open questions about the spec
-None.
+- Should a snapping spring smooth a target that creeps? A move that's well within the tolerance settles at once, so it snaps at once, however slow the spring is. A target that moves that little on every frame is then followed with no lag, where a spring that doesn't snap would trail it. Holding it back would break the limit of a millisecond, so for now the answer is a smaller tolerance.
 
 ## Rules that must always hold
-1. My value is where a real mass on a damped spring would be, whether the spring bounces, eases in, or is a hair from critical damping, up to my vector's rounding at each change and read.
+1. My value is where a real mass on a damped spring would be, whether the spring bounces, eases in, or is a hair from critical damping, up to my vector's rounding at each change and read. The only departure is a snap that I asked for.
 2. Changing the target or the tuning, by hand or by a cue, never makes my value jump or jerk: its position and velocity carry on from what they were.
 3. How often I look, and when, never changes the path.
 4. Looking a year ahead costs no more than looking a frame ahead.
@@ -16,13 +16,21 @@ None.
 10. A refusal leaves my cues as they were too, and no read fails because of a cue.
 11. A spring isn't settled while a cue is waiting.
 12. A spring that's fed cues all day doesn't grow, and one that takes no cues never allocates.
+13. A snapping spring that tells me it has settled is exactly on its target, and at rest.
+14. Until it settles, a snapping spring moves just as one that doesn't snap would from the same state. The snap is never longer than my tolerance.
+15. A move settles no sooner for snapping, and at most a millisecond later. One that never settles never snaps.
+16. A spring snaps only if I asked for that when I made it, and no change or cue alters that. If I didn't ask, snapping makes no difference to any answer.
 
 ## Other rules
 - A new spring accepts any time, even a negative one, and has settled at all of them.
 - `is_settled` is false, and doesn't fail, for a time before the last change.
 - Setting the target or the tuning that a spring already has isn't a change, so it doesn't move `changed_at`. Two targets are the same if the vector's `length` of their difference is zero, and two tunings if they're `==`.
 - `set_state` is always a change, even if it's given the state that the spring is in.
-- When a settled spring's position is replaced by its target, its velocity is still the solution's.
+- When rounding makes a spring give its target in place of its position, its velocity is still the solution's. Only a snap stops it.
+- After any change, a snapping spring settles one microsecond later than it otherwise would. So it's never settled at the moment of a change, even one that leaves it at rest on its target. If that microsecond is past the end of a `Duration`'s range, it never settles.
+- A change or a cue that comes after a snap starts from the target, at rest.
+- A snapping spring snaps between cues, as it would by hand, though it doesn't report that it has settled while one is waiting.
+- A snap's velocity is the target less itself, so a float's is never a negative zero.
 - Damping may be zero. Such a spring reports settling only if its whole swing is well within the tolerance.
 - A tolerance has to be finite and at least the smallest normal float, about 2.2e-308. Zero is refused.
 - A tuning is refused if its natural frequency is outside about 1e-154 to 1e154 per second, or its damping per unit of mass is over about 1e154.
