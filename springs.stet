@@ -62,9 +62,16 @@ const dawn_of_time = Duration.from_seconds(Int.min_value())
 // as settled within half of the tolerance, less a little for all the other rounding.
 const share_of_tolerance = 0.49
 
+// A snapping spring settles this long after one that doesn't snap. So it's already within the
+// tolerance on its last read before the snap, and it never snaps at the moment of a change, when
+// its position and velocity have to carry on.
+const snap_delay = 1us
+
 pub type Spring<V: Vector> {
   pub readonly tuning: Tuning,
   pub readonly tolerance: F64,
+  // Whether it's exactly on its target, and at rest, once it has settled.
+  pub readonly snaps: Bool,
   pub readonly target: V,
   // The earliest time that the spring accepts. A new spring accepts any.
   pub readonly changed_at: Duration,
@@ -81,8 +88,10 @@ pub type Spring<V: Vector> {
   }
 
 // Makes a spring that rests at a position, which is also its first target. The tolerance is how far
-// from its target it may be once it has settled, as the vector's `length` measures that.
-pub fn Spring.new(position: V, tuning: Tuning, tolerance: F64) -> Spring<V> fails SpringError {
+// from its target it may be once it has settled, as the vector's `length` measures that. If it
+// snaps, it covers that last distance in one step as it settles, and stops.
+pub fn Spring.new(position: V, tuning: Tuning, tolerance: F64, snaps: Bool = false) -> Spring<V>
+    fails SpringError {
   claim (fails :bad_tolerance) == not (F64.smallest_normal() <= tolerance <= F64.max_value())
   claim if succeeds {
     identical(result.target, position)
@@ -95,7 +104,9 @@ pub fn Spring.new(position: V, tuning: Tuning, tolerance: F64) -> Spring<V> fail
   if not (tolerance.is_finite() and tolerance >= F64.smallest_normal()) { fail :bad_tolerance }
 
   at_rest = State { position, velocity: position.scaled(0.0) }
-  launch(at_rest, position, dawn_of_time, tuning, tolerance)
+
+  // It starts on its target, so it has no snap to wait for.
+  Spring { ..launch(at_rest, position, dawn_of_time, tuning, tolerance, snaps: false), snaps }
 }
 
 // Returns the position and velocity at any time from the last change on. Times can come in any
@@ -109,6 +120,11 @@ pub fn Spring.state_at(self, now: Duration) -> State<V> fails SpringError {
 
   if now < @changed_at { fail :before_last_change }
 
+  // Scaling a negative target by zero would give a negative zero.
+  if @snaps and @is_settled(now) {
+    return State { position: @target, velocity: difference(@target, @target) }
+  }
+
   // Taking the target away and adding it back could round, and a change mustn't move the value.
   if now == @changed_at { return @start }
 
@@ -116,7 +132,7 @@ pub fn Spring.state_at(self, now: Duration) -> State<V> fails SpringError {
 
   // `settles_at` allows for an F64's rounding, but a vector's own can be coarser, as whole pixels
   // are. The true position is well within the tolerance by now, so the target is the better answer.
-  if @is_settled(now) and not is_within(state.position, @target, @tolerance) {
+  if @has_arrived(now) and not is_within(state.position, @target, @tolerance) {
     return State { ..state, position: @target }
   }
 
@@ -138,6 +154,11 @@ internal inline fn Spring.solution_at(self, now: Duration) -> State<V> {
 // is disturbed. It may turn true a while after the position is that close for good.
 pub fn Spring.is_settled(self, now: Duration) -> Bool { @settles_at is some(time) and now >= time }
 
+// Whether it would have settled if it didn't snap.
+fn Spring.has_arrived(self, now: Duration) -> Bool {
+  if @snaps { @is_settled(now + snap_delay) } else { @is_settled(now) }
+}
+
 // Heads for a target from `now` on, with the position and velocity that the spring has then. The
 // target that it already has changes nothing, so a caller can set one on every frame.
 pub fn Spring.set_target(edit self, target: V, now: Duration) fails SpringError {
@@ -157,7 +178,7 @@ pub fn Spring.set_target(edit self, target: V, now: Duration) fails SpringError 
   if now < @changed_at { fail :before_last_change }
   if @has_target(target) { return }
 
-  self = launch(@state_at(now), target, now, @tuning, @tolerance)
+  self = launch(@state_at(now), target, now, @tuning, @tolerance, @snaps)
 }
 
 // Moves with a tuning from `now` on, with the position and velocity that the spring has then. The
@@ -179,7 +200,7 @@ pub fn Spring.set_tuning(edit self, tuning: Tuning, now: Duration) fails SpringE
   if now < @changed_at { fail :before_last_change }
   if tuning == @tuning { return }
 
-  self = launch(@state_at(now), @target, now, tuning, @tolerance)
+  self = launch(@state_at(now), @target, now, tuning, @tolerance, @snaps)
 }
 
 // Puts the value somewhere, with some velocity, as when a finger lets go of a panel. It keeps its
@@ -195,7 +216,7 @@ pub fn Spring.set_state(edit self, state: State<V>, now: Duration) fails SpringE
 
   if now < @changed_at { fail :before_last_change }
 
-  self = launch(state, @target, now, @tuning, @tolerance)
+  self = launch(state, @target, now, @tuning, @tolerance, @snaps)
 }
 
 // Returns what making a cue by hand would make of the spring. It sets the target and the tuning at
@@ -211,7 +232,7 @@ internal fn Spring.after(self, cue: Cue<V>) -> Spring<V> fails SpringError {
   new_tuning = if cue.tuning == @tuning { none } else { cue.tuning }
   if new_target is none and new_tuning is none { return self }
 
-  launch(state, new_target else @target, cue.time, new_tuning else @tuning, @tolerance)
+  launch(state, new_target else @target, cue.time, new_tuning else @tuning, @tolerance, @snaps)
 }
 
 internal fn Spring.has_target(self, target: V) -> Bool {
@@ -225,6 +246,7 @@ fn launch<V: Vector>(
   now: Duration,
   tuning: Tuning,
   tolerance: F64,
+  snaps: Bool,
 ) -> Spring<V> fails SpringError {
   proved require tolerance.is_finite() and tolerance >= F64.smallest_normal()
 
@@ -236,8 +258,9 @@ fn launch<V: Vector>(
   seconds = tuning.settling_time(distance, drift_speed, share_of_tolerance * tolerance)
 
   // A read at `now` returns `start` uncorrected, so it only counts as settled if it's near enough.
-  settles_at = later_by(now, seconds, at_least: if distance <= tolerance { 0s } else { 1us })
-  Spring { tuning, tolerance, target, changed_at: now, settles_at, start }
+  arrives_at = later_by(now, seconds, at_least: if distance <= tolerance { 0s } else { 1us })
+  settles_at = if snaps { delayed(arrives_at, snap_delay) } else { arrives_at }
+  Spring { tuning, tolerance, snaps, target, changed_at: now, settles_at, start }
 }
 
 // Checks a whole motion at its start, so that no read can overflow. A spring never gains energy, so
@@ -263,6 +286,11 @@ fn drift_speed_limit<V: Vector>(offset: V, velocity: V, decay_rate: F64) -> F64 
 fn later_by(time: Duration, seconds: F64, at_least: Duration) -> Duration? {
   micros = try (seconds * 1e6).ceil().to_int()
   Duration.checked_from_micros(try time.micros().checked_add(max(micros, at_least.micros())))
+}
+
+// Returns none if the time is out of range, where a plain sum would be clamped.
+fn delayed(time: Duration?, delay: Duration) -> Duration? {
+  Duration.checked_from_micros((try time).micros() + delay.micros())
 }
 
 fn difference<V: Vector>(a: V, b: V) -> V { a.plus(b.scaled(-1.0)) }

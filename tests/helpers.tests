@@ -56,6 +56,10 @@ pub table Feel | damping: F64 {
 
 pub fn Feel.tuning(self) -> Tuning { Tuning.new(stiffness, @damping) }
 
+pub fn settling_time<V: Vector>(spring: Spring<V>) -> Duration {
+  spring.settles_at else panic("the spring never settles")
+}
+
 // Reads a spring, and expects that `state_at` didn't have to correct the solution. That correction
 // would otherwise hide a report of settling that comes too early.
 pub fn uncorrected<V: Vector + Equal>(spring: Spring<V>, now: Duration) -> State<V> {

@@ -1,9 +1,5 @@
-import springs { Spring, Tuning, Vector }
-import ./helpers { Feel, Level, Spot, distance, origin, uncorrected }
-
-fn settling_time<V: Vector>(spring: Spring<V>) -> Duration {
-  spring.settles_at else panic("the spring never settles")
-}
+import springs { Spring, Tuning }
+import ./helpers { Feel, Level, Spot, distance, origin, settling_time, uncorrected }
 
 test "a new spring has settled, and a new target disturbs it" {
   var spring = Spring.new(0.0, Feel.bouncy.tuning(), 0.5)
