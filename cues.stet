@@ -68,6 +68,8 @@ pub fn CuedSpring.new(take spring: Spring<V>) -> CuedSpring<V> {
 
 pub fn CuedSpring.tolerance(self) -> F64 { @start.tolerance }
 
+pub fn CuedSpring.snaps(self) -> Bool { @start.snaps }
+
 // The earliest time that the spring accepts. A cue only moves it once a call has let go of that
 // cue.
 pub fn CuedSpring.changed_at(self) -> Duration { @start.changed_at }

@@ -105,7 +105,7 @@ const read_times = List
   + [1m]
 
 fn expect_same<V: Vector + Equal>(spring: CuedSpring<V>, queue: Queue<V>) {
-  expect spring.changed_at() == queue.spring.changed_at
+  expect spring.changed_at() == queue.spring.changed_at and spring.snaps() == queue.spring.snaps
   for now in read_times {
     by_hand = queue.run_to(now) catch :before_last_change {
       expect spring.state_at(now) fails :before_last_change
@@ -132,8 +132,8 @@ fn expect_same_until<V: Vector + Equal>(
   }
 }
 
-fn expect_by_hand<V: Vector + Equal>(feel: Feel, calls: Calls, vector: fn(Spot) -> V) {
-  var queue = Queue { spring: Spring.new(vector(Spot { x: 0, y: 0 }), feel.tuning(), 0.5) }
+fn expect_by_hand<V: Vector + Equal>(feel: Feel, snaps: Bool, calls: Calls, vector: fn(Spot) -> V) {
+  var queue = Queue { spring: Spring.new(vector(Spot { x: 0, y: 0 }), feel.tuning(), 0.5, snaps) }
   var spring = CuedSpring.new(queue.spring)
   for i, (call, lead) in calls {
     // The present creeps forward, and often steps back.
@@ -150,10 +150,11 @@ fn expect_by_hand<V: Vector + Equal>(feel: Feel, calls: Calls, vector: fn(Spot) 
 }
 
 test "a point with cues takes the path that it would by hand" (feel: Feel, calls: Calls) {
-  expect_by_hand(feel, calls, spot => spot.point())
+  expect_by_hand(feel, each(false, true), calls, spot => spot.point())
 }
 
 test "so do vectors that round" (feel: Feel, calls: Calls) {
-  expect_by_hand(feel, calls, spot => Pixels { x: 40 * spot.x, y: spot.y })
-  expect_by_hand(feel, calls, spot => Level { value: F32(spot.point().x) })
+  snaps = each(false, true)
+  expect_by_hand(feel, snaps, calls, spot => Pixels { x: 40 * spot.x, y: spot.y })
+  expect_by_hand(feel, snaps, calls, spot => Level { value: F32(spot.point().x) })
 }

@@ -1,4 +1,4 @@
-import ../springs { Spring, State, Tuning }
+import ../springs { Cue, CuedSpring, Spring, State, Tuning }
 import ./helpers { Pixels, Point, origin, rounds_to, settling_time }
 
 const year = 24h * 365
@@ -111,4 +111,33 @@ test "a change at the end of time leaves no time to snap in" {
   var spring = fader()
   spring.set_target(255.1, end)
   expect spring.state_at(end) == at_rest(255.0) and spring.settles_at is none
+}
+
+// A light with one cue, to fade up to full.
+fn light() -> CuedSpring<F64> {
+  var spring = CuedSpring.new(Spring.new(0.0, Tuning.from_period(1s), 0.5, snaps: true))
+  spring.add_cue(Cue { time: 2s, target: 255.0, tuning: Tuning.from_fade(3s, 0.01) }, 0s)
+  spring
+}
+
+test "a cued fade ends exactly on its target" {
+  spring = light()
+  expect rounds_to(spring.state_at(3s).position, 165.3765)
+  expect rounds_to(spring.state_at(5s).position, 252.4500)
+  expect spring.snaps() and spring.is_settled(7s) and spring.state_at(7s) == at_rest(255.0)
+}
+
+test "a light snaps between cues, though it isn't settled while one is waiting" {
+  var spring = light()
+  spring.add_cue(Cue { time: 10s, target: 0.0 }, 0s)
+  now = each(7s, 10s)
+  expect spring.state_at(now) == at_rest(255.0) and not spring.is_settled(now)
+  expect spring.is_settled(20s) and spring.state_at(20s) == at_rest(0.0)
+}
+
+test "a last cue that's within the tolerance isn't reported as settled until it has snapped" {
+  var spring = light()
+  spring.add_cue(Cue { time: 10s, target: 254.9 }, 0s)
+  expect spring.state_at(10s) == at_rest(255.0) and not spring.is_settled(10s)
+  expect spring.settles_at() == 10s + 1us and spring.state_at(10s + 1us) == at_rest(254.9)
 }
