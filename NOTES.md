@@ -30,7 +30,7 @@
 - After any change, a snapping spring settles one microsecond later than it otherwise would. So it's never settled at the moment of a change, even one that leaves it at rest on its target. If that microsecond is past the end of a `Duration`'s range, it never settles.
 - A change or a cue that comes after a snap starts from the target, at rest.
 - A snapping spring snaps between cues, as it would by hand, though it doesn't report that it has settled while one is waiting.
-- A snap's velocity is the target less itself, so a float's is never a negative zero.
+- After a snap, a float's velocity is a plain zero, and never a negative one.
 - Damping may be zero. Such a spring reports settling only if its whole swing is well within the tolerance.
 - A tolerance has to be finite and at least the smallest normal float, about 2.2e-308. Zero is refused.
 - A tuning is refused if its natural frequency is outside about 1e-154 to 1e154 per second, or its damping per unit of mass is over about 1e154.

@@ -120,9 +120,8 @@ pub fn Spring.state_at(self, now: Duration) -> State<V> fails SpringError {
 
   if now < @changed_at { fail :before_last_change }
 
-  // Scaling a negative target by zero would give a negative zero.
   if @snaps and @is_settled(now) {
-    return State { position: @target, velocity: difference(@target, @target) }
+    return State { position: @target, velocity: zero_like(@target) }
   }
 
   // Taking the target away and adding it back could round, and a change mustn't move the value.
@@ -294,5 +293,11 @@ fn delayed(time: Duration?, delay: Duration) -> Duration? {
 }
 
 fn difference<V: Vector>(a: V, b: V) -> V { a.plus(b.scaled(-1.0)) }
+
+// Scaling a negative float by zero gives a negative zero, and the subtraction drops that sign.
+fn zero_like<V: Vector>(vector: V) -> V {
+  zero = vector.scaled(0.0)
+  difference(zero, zero)
+}
 
 fn is_within<V: Vector>(a: V, b: V, distance: F64) -> Bool { difference(a, b).length() <= distance }
