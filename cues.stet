@@ -26,6 +26,7 @@ pub type CuedSpring<V: Vector> {
 }
   claim is_in_order(@stages.items())
   claim is_plan(@start, @stages.items())
+  claim every pub method { @snaps() == (old self).snaps() }
 
 // A cue, and the spring from then until the next one.
 type Stage<V: Vector> { cue: Cue<V>, spring: Spring<V> }
@@ -63,6 +64,8 @@ spec fn keeps_path<V: Vector>(
 
 // Carries on from a spring, which may be moving, with no cues yet.
 pub fn CuedSpring.new(take spring: Spring<V>) -> CuedSpring<V> {
+  claim result.snaps() == (old spring).snaps
+
   CuedSpring { start: spring, stages: Deque() }
 }
 
@@ -211,12 +214,13 @@ fn CuedSpring.let_go(edit self, now: Duration) {
 
   claim identical(@start, before.spring_after(before.count_due(now)))
   claim identical(@stages.items(), before.stages.items()[before.count_due(now)..])
-  claim before.changed_at() <= @changed_at()
+  claim before.changed_at() <= @changed_at() and before.snaps() == @snaps()
   claim every time: Duration {
     if @changed_at() <= time { identical(@state_at(time), before.state_at(time)) }
   }
 
   due = @count_due(now)
+  proof changes_move_forward(self, due)
   @start = @spring_after(due)
   for done in 0..due {
     invariant identical(@stages.items(), before.stages.items()[done..])
@@ -232,10 +236,11 @@ fn CuedSpring.check_time(self, now: Duration) fails SpringError {
 }
 
 // The spring that's in force at a time.
-fn CuedSpring.spring_at(self, now: Duration) -> read Spring<V> fails SpringError {
-  claim if succeeds { result.changed_at <= now }
+internal fn CuedSpring.spring_at(self, now: Duration) -> read Spring<V> fails SpringError {
+  claim if succeeds { result.changed_at <= now and result.snaps == @snaps() }
 
   @check_time(now)
+  proof changes_move_forward(self, @count_due(now))
   @spring_after(@count_due(now))
 }
 

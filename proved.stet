@@ -30,6 +30,22 @@ pub proof fn a_settled_number_stays_near(spring: Spring<F64>, now: Duration, lat
   subtracts(spring.state_at(later).position, spring.target)
 }
 
+spec fn rests_on<V: Vector>(state: State<V>, target: V) -> Bool {
+  identical(state.position, target) and state.velocity.length() == 0.0
+}
+
+proof fn a_snap_ends_at_rest<V: Vector>(spring: Spring<V>, now: Duration) {
+  claim if spring.snaps and spring.is_settled(now) { rests_on(spring.state_at(now), spring.target) }
+}
+
+proof fn a_cued_snap_ends_at_rest<V: Vector>(spring: CuedSpring<V>, now: Duration) {
+  claim if spring.snaps() and spring.is_settled(now) {
+    rests_on(spring.state_at(now), spring.target_at(now))
+  }
+
+  if spring.is_settled(now) { a_snap_ends_at_rest(spring.spring_at(now), now) }
+}
+
 proof fn subtracts(a: F64, b: F64) { claim identical(a + b * -1.0, a - b) }
 
 pub proof fn a_target_is_finite(spring: Spring<F64>) { claim spring.target.is_finite() }
@@ -84,12 +100,14 @@ spec fn carried_on(from: State<F64>, target: F64, tuning: Tuning, seconds: F64) 
 }
 
 // The whole path after a change carries on from the state at that moment, and depends on nothing
-// else but the target, the tuning and the time since.
+// else but the target, the tuning and the time since. Only a spring that snaps ever stops short.
 spec fn carries_on(spring: Spring<F64>, from: State<F64>, now: Duration, later: Duration) -> Bool {
   seconds = F64(later.micros() - now.micros()) / 1e6
   expected = carried_on(from, spring.target, spring.tuning, seconds)
   actual = spring.state_at(later) catch _ { return false }
-  if spring.is_settled(later)
+  if spring.snaps and spring.is_settled(later) {
+    identical(actual.position, spring.target) and actual.velocity == 0.0
+  } else if spring.is_settled(if spring.snaps { later + 1us } else { later })
       and not ((expected.position - spring.target).abs() <= spring.tolerance) {
     identical(actual, State { ..expected, position: spring.target })
   } else {
@@ -219,6 +237,7 @@ fn make_by_hand<V: Vector>(edit spring: Spring<V>, cue: Cue<V>) {
 
 fn use_cues<V: Vector>(edit spring: CuedSpring<V>, cue: Cue<V>, state: State<V>, now: Duration) {
   var plain = Spring.new(cue.target, spring.tuning_at(now), spring.tolerance())
+  proof a_cued_snap_ends_at_rest(spring, now)
   make_by_hand(edit plain, cue)
   spring.add_cue(cue, now)
   spring.set_state(state, now)

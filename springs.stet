@@ -97,6 +97,7 @@ pub fn Spring.new(position: V, tuning: Tuning, tolerance: F64, snaps: Bool = fal
     identical(result.target, position)
       and identical(result.tuning, tuning)
       and identical(result.tolerance, tolerance)
+      and result.snaps == snaps
       and every now: Duration { result.changed_at <= now }
   }
 
@@ -116,6 +117,10 @@ pub fn Spring.state_at(self, now: Duration) -> State<V> fails SpringError {
   claim if @is_settled(now) {
     succeeds
       and (is_within(result.position, @target, @tolerance) or identical(result.position, @target))
+  }
+
+  claim if @snaps and @is_settled(now) {
+    succeeds and identical(result, State { position: @target, velocity: zero_like(@target) })
   }
 
   if now < @changed_at { fail :before_last_change }
@@ -171,6 +176,7 @@ pub fn Spring.set_target(edit self, target: V, now: Duration) fails SpringError 
   }
 
   claim identical(@tuning, old @tuning) and identical(@tolerance, old @tolerance)
+  claim @snaps == old @snaps
   claim (fails :before_last_change) == (now < old @changed_at)
   claim if fails { identical(self, old self) }
 
@@ -193,6 +199,7 @@ pub fn Spring.set_tuning(edit self, tuning: Tuning, now: Duration) fails SpringE
   }
 
   claim identical(@target, old @target) and identical(@tolerance, old @tolerance)
+  claim @snaps == old @snaps
   claim (fails :before_last_change) == (now < old @changed_at)
   claim if fails { identical(self, old self) }
 
@@ -210,6 +217,7 @@ pub fn Spring.set_state(edit self, state: State<V>, now: Duration) fails SpringE
   }
 
   claim identical(@tuning, old @tuning) and identical(@tolerance, old @tolerance)
+  claim @snaps == old @snaps
   claim (fails :before_last_change) == (now < old @changed_at)
   claim if fails { identical(self, old self) }
 
@@ -224,6 +232,7 @@ internal fn Spring.after(self, cue: Cue<V>) -> Spring<V> fails SpringError {
   claim if succeeds { @changed_at <= result.changed_at <= cue.time }
   claim if succeeds { identical(result.state_at(cue.time), @state_at(cue.time)) }
   claim if succeeds { identical(result, self) or result.changed_at == cue.time }
+  claim if succeeds { result.snaps == @snaps }
   claim (fails :before_last_change) == (cue.time < @changed_at)
 
   state = @state_at(cue.time)

@@ -1,9 +1,11 @@
 part of cues
 
+// No cue alters whether a spring snaps, or moves its last change back.
 proof fn changes_move_forward<V: Vector>(spring: CuedSpring<V>, count: Size) {
   require count <= spring.stages.size
 
   claim spring.changed_at() <= spring.spring_after(count).changed_at
+  claim spring.spring_after(count).snaps == spring.snaps()
 
   if count > 0 { changes_move_forward(spring, count - 1) }
 }
