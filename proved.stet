@@ -151,6 +151,56 @@ proof fn follows_its_start(spring: Spring<F64>, later: Duration) {
   subtracts(spring.solution_at(later).position, spring.target)
 }
 
+type Change<V: Vector> = aim(V) | retune(Tuning) | fling(State<V>)
+
+// Changes a spring, and returns one that doesn't snap, making the same move from the same state.
+fn change_with_twin<V: Vector>(
+  edit spring: Spring<V>,
+  change: Change<V>,
+  now: Duration,
+  later: Duration,
+) -> Spring<V> {
+  claim if succeeds and is_snapping_move(old spring, spring) { settles_just_after(spring, result) }
+  claim if succeeds
+      and is_snapping_move(old spring, spring)
+      and now <= later < end_of_time
+      and not spring.is_settled(later) {
+    identical(spring.state_at(later), result.state_at(later))
+  }
+
+  claim if succeeds and is_snapping_move(old spring, spring) and spring.settles_at is some(time) {
+    is_a_short_step(spring.state_at(time - 1us).position, spring.target, spring.tolerance)
+  }
+
+  match change {
+    :aim(target) => spring.set_target(target, now)
+    :retune(tuning) => spring.set_tuning(tuning, now)
+    :fling(state) => spring.set_state(state, now)
+  }
+
+  var twin = Spring.new(spring.target, spring.tuning, spring.tolerance)
+  twin.set_state(spring.state_at(now), now)
+  twin
+}
+
+const end_of_time = Duration.from_seconds(Int.max_value())
+
+spec fn is_snapping_move<V: Vector>(before: Spring<V>, after: Spring<V>) -> Bool {
+  before.snaps and not identical(before, after)
+}
+
+spec fn settles_just_after<V: Vector>(snapping: Spring<V>, plain: Spring<V>) -> Bool {
+  if plain.settles_at is some(time) and time < end_of_time {
+    snapping.settles_at == time + 1us
+  } else {
+    snapping.settles_at is none
+  }
+}
+
+spec fn is_a_short_step<V: Vector>(from: V, to: V, limit: F64) -> Bool {
+  identical(from, to) or from.plus(to.scaled(-1.0)).length() <= limit
+}
+
 // Far larger numbers are accepted too, but the prover can't follow a product beyond 1e60.
 spec fn is_ordinary(x: F64) -> Bool { x.abs() <= 1e40 }
 
@@ -239,6 +289,7 @@ fn use_cues<V: Vector>(edit spring: CuedSpring<V>, cue: Cue<V>, state: State<V>,
   var plain = Spring.new(cue.target, spring.tuning_at(now), spring.tolerance())
   proof a_cued_snap_ends_at_rest(spring, now)
   make_by_hand(edit plain, cue)
+  _ = change_with_twin(edit plain, :fling(state), now, cue.time)
   spring.add_cue(cue, now)
   spring.set_state(state, now)
   spring.set_target(spring.target_at(cue.time), now)
