@@ -316,11 +316,7 @@ fn replace_tail<V: Vector>(edit items: Deque<Stage<V>>, kept: Size, take tail: L
   proved require kept <= items.size
   claim identical(items.items(), (old items).items()[..kept] + old tail)
 
-  while items.size > kept {
-    invariant identical(items.items(), (old items).items()[..items.size])
-
-    items.pop_back()
-  }
+  while items.size > kept { items.pop_back() }
 
   for at, item in take tail {
     invariant identical(items.items(), (old items).items()[..kept] + (old tail)[..at])
