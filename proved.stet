@@ -38,22 +38,24 @@ proof fn a_snap_ends_at_rest<V: Vector>(spring: Spring<V>, now: Duration) {
   claim if spring.snaps and spring.is_settled(now) { rests_on(spring.state_at(now), spring.target) }
 }
 
-fn read_snapping<V: Vector>(
-  spring: Spring<V>,
-  cued: CuedSpring<V>,
-  now: Duration,
-) -> (State<V>, State<V>) {
-  claim if spring.snaps and spring.is_settled(now) { rests_on(spring.state_at(now), spring.target) }
-  claim if cued.snaps() and cued.is_settled(now) {
-    rests_on(cued.state_at(now), cued.target_at(now))
-  }
+fn read_snapped<V: Vector>(spring: Spring<V>, now: Duration) -> State<V> {
+  claim if spring.snaps and spring.is_settled(now) { succeeds and rests_on(result, spring.target) }
 
   proof a_snap_ends_at_rest(spring, now)
-  if cued.is_settled(now) {
-    proof a_snap_ends_at_rest(cued.spring_at(now), now)
+  spring.state_at(now)
+}
+
+fn read_cued_snapped<V: Vector>(spring: CuedSpring<V>, now: Duration) -> State<V> {
+  claim if spring.snaps() and spring.is_settled(now) {
+    succeeds and rests_on(result, spring.target_at(now))
   }
 
-  (spring.state_at(now), cued.state_at(now))
+  if spring.is_settled(now) {
+    // The read comes from one plain spring, which has settled too.
+    proof a_snap_ends_at_rest(spring.spring_at(now), now)
+  }
+
+  spring.state_at(now)
 }
 
 proof fn subtracts(a: F64, b: F64) { claim identical(a + b * -1.0, a - b) }
@@ -297,7 +299,7 @@ fn make_by_hand<V: Vector>(edit spring: Spring<V>, cue: Cue<V>) {
 
 fn use_cues<V: Vector>(edit spring: CuedSpring<V>, cue: Cue<V>, state: State<V>, now: Duration) {
   var plain = Spring.new(cue.target, spring.tuning_at(now), spring.tolerance())
-  _ = read_snapping(plain, spring, now)
+  _ = (read_snapped(plain, now), read_cued_snapped(spring, now))
   make_by_hand(edit plain, cue)
   _ = change_with_twin(edit plain, :fling(state), now, cue.time)
   spring.add_cue(cue, now)
