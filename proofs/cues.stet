@@ -89,6 +89,8 @@ proof fn new_tail_keeps_path<V: Vector>(
 
     // Both springs' states come from the cues before that time, which they share.
     a_cue_starts_from_the_path(before, time)
+
+    // That holds for the changed spring too, even at its new cue's time.
     a_cue_starts_from_the_path(after, time)
   }
 }
