@@ -32,3 +32,31 @@ README.md, NOTES.md or the comment on `Vector` allows each of these, so none is 
 6. **Do cues need to be quick to add out of order?** Adding 10,000 in reverse takes 6 to 8 s, and 20,000 take 26 to 34 s.
 
 The ticket's "no sooner, and at most a millisecond later" holds for moves from the same state, and not for the same list of calls, since a snap alters where the next move starts. A spring that's sent to 255 at 0 s and to 254.7 at 600 ms settles at 600 ms, or at 663.9 ms if it snaps. With 255.24 in place of 254.7, it settles at 677.2 ms, or at 637.2 ms if it snaps. That seems to follow from what the ticket asks for.
+
+## 2027-01-06, a second review, at 7b1e3e8
+
+**No bug found.** Five more gaps could hurt a user, and are listed below for the owner.
+
+### What was tried
+
+This looked where the review above didn't: other targets, vectors that own memory, and calls whose times arrive out of order. The callers aren't committed.
+
+- The package's tests pass as JavaScript and as Wasm. `stet release` passes, and so does a `must not panic` caller that wraps a `Vec3<F32>`.
+- 600 drawn lists of 20 calls, from JavaScript and Wasm, against an 80-digit model. They had masses from 0.001 to 1,000, fades from a microsecond to hours, and clocks that start at Unix time or near 2^53, 2^59 and -2^60 microseconds. The two builds agreed exactly. Without snapping, the error was under 1e-10 of the motion's size, and no settled read was outside the tolerance. With it, every settled read was on its target, at rest.
+- 200 lists of 500 calls, with refusals and with copies saved and restored. A sparse `Map` vector and a 512-channel array gave the same digests as an `F64`. With the `Map`, a million calls took no more memory than 10,000.
+- Feeding cues behind 1,023 to 65,537 waiting ones takes about 0.5 µs a cue at most. Reads from 1 ms to 30,000 years ahead don't get steadily slower. The slowest took 140 ns, against 33 ns at the start, and came just as the decay underflows.
+- A maximum norm with a NaN in either part, fades of a microsecond, and `F32` fades whose target changes on every frame. At 40 frames a second, a two-hour `F32` fade stays within 0.3 of an `F64`'s. At 1,000 it's 8 short of 254, which is gap 4 above in a milder form.
+
+### For the owner to decide
+
+None of these breaks a rule of SPEC.md, README.md or NOTES.md. The springs are as in the list above, and the numbers carry on from it.
+
+7. **Should a call with a slightly old time undo a later one?** NOTES.md says that a cue or a target that's already in force doesn't move `changed_at`. So README.md's advice to pass `max(now, changed_at)` doesn't keep calls in order, and a move can be lost with no error.
+   - A spring has a cue for 5 s to 255. It's also sent to 255 by hand at 5.005 s, and then its cues are cancelled at 4.995 s. At 10 s it's settled at 0, so the target that was set by hand is gone too. With 254 by hand, and that advice, it ends at 254.
+   - A dark light has a blackout cue for 5 s, to 0. At 5 s it's given a cue for 60 s, and then it's sent to 255 at 4.99 s. At 10 s it's at 255. Without the cue for 60 s, the blackout still happens, and it's at 0.
+8. **Should README.md warn that a slower tuning turns leftover speed into a large overshoot?** It's the true motion, but a lighting desk wouldn't expect it from a fade.
+   - One cue at 1 s goes to 255 on `from_fade(1s, 0.01)`, and one at 2 s goes to 0 on `from_fade(10m, 0.01)`. The fade down rises to 682.7, and is above 255 until 269 s, even if the spring snaps.
+   - A spring that doesn't snap is sent to 255, and has settled at 600 ms. Given only `from_fade(10m, 0.01)` then, it's at 356.1 at 90 s.
+9. **Should a new spring's times be ones that JavaScript can hold?** Its `changed_at` and `settles_at` are -2^60 microseconds. A caller's `export fn` that returns either one builds with `--lib js` or `--lib wasm`, but the call throws `Aborted`: "The value isn't a Duration that a number of milliseconds can hold exactly." Python gets the value. The package exports nothing itself, so for now a caller has to clamp those times.
+10. **Should a phone app be able to pass on every error?** `export fn check(period: Duration) fails TuningError { _ = Tuning.from_period(period) }` doesn't build for Swift, Kotlin, Python, Rust or Go. The error is `not-exportable`, for a type that's in a private module. `FadeError` and `CueInThePast` are the same, while `SpringError` works. A caller can catch them and fail with a type of its own.
+11. **Does a change by hand need to be quick for a large vector with many cues?** README.md gives 3 ms with 10,000 waiting. For one vector of 512 channels, a single `set_target` takes 165 ms, which is several frames.
