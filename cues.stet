@@ -27,6 +27,7 @@ pub type CuedSpring<V: Vector> {
   claim is_in_order(@stages.items())
   claim is_plan(@start, @stages.items())
   claim every pub method { @snaps() == (old self).snaps() }
+  claim every pub method { @changed_at() >= (old self).changed_at() }
 
 // A cue, and the spring from then until the next one.
 type Stage<V: Vector> { cue: Cue<V>, spring: Spring<V> }
@@ -59,6 +60,18 @@ spec fn keeps_path<V: Vector>(
     if after.changed_at() <= time <= until {
       identical(after.state_at(time), before.state_at(time))
     }
+  }
+}
+
+// The cues that were due at a call are out of any later call's reach, since the last change never
+// moves back, and every call refuses a time before it.
+spec fn secures_due_cues<V: Vector>(
+  before: CuedSpring<V>,
+  after: CuedSpring<V>,
+  now: Duration,
+) -> Bool {
+  every i in 0..before.stages.size {
+    if before.stages[i].cue.time <= now { before.stages[i].cue.time <= after.changed_at() }
   }
 }
 
@@ -122,6 +135,8 @@ pub fn CuedSpring.add_cue(edit self, cue: Cue<V>, now: Duration) fails SpringErr
   claim if fails { identical(self, old self) }
   claim if succeeds { keeps_path(old self, self, until: cue.time) }
   claim if succeeds { @count_due(now) == 0 }
+  claim if succeeds { secures_due_cues(old self, self, now) }
+  claim if succeeds and cue.time == now { @changed_at() == now }
 
   @check_time(now)
   if cue.time < now { fail CueInThePast {} }
@@ -141,6 +156,7 @@ pub fn CuedSpring.cancel_cues(edit self, now: Duration) fails SpringError {
   claim fails == (now < (old self).changed_at())
   claim if fails { identical(self, old self) }
   claim if succeeds { @count_due(now) == @stages.size }
+  claim if succeeds { secures_due_cues(old self, self, now) }
   claim if succeeds and (old self).waiting_at(now).first() is some(first) {
     keeps_path(old self, self, until: first.time)
   }
@@ -154,6 +170,8 @@ pub fn CuedSpring.cancel_cues(edit self, now: Duration) fails SpringError {
 // ones take over from the new path.
 pub fn CuedSpring.set_target(edit self, target: V, now: Duration) fails SpringError {
   claim if succeeds { identical(@state_at(now), (old self).state_at(now)) }
+  claim if succeeds { secures_due_cues(old self, self, now) }
+  claim (fails :before_last_change) == (now < (old self).changed_at())
   claim if fails { identical(self, old self) }
 
   var spring = copy @spring_at(now)
@@ -165,6 +183,8 @@ pub fn CuedSpring.set_target(edit self, target: V, now: Duration) fails SpringEr
 
 pub fn CuedSpring.set_tuning(edit self, tuning: Tuning, now: Duration) fails SpringError {
   claim if succeeds { identical(@state_at(now), (old self).state_at(now)) }
+  claim if succeeds { secures_due_cues(old self, self, now) }
+  claim (fails :before_last_change) == (now < (old self).changed_at())
   claim if fails { identical(self, old self) }
 
   var spring = copy @spring_at(now)
@@ -176,6 +196,8 @@ pub fn CuedSpring.set_tuning(edit self, tuning: Tuning, now: Duration) fails Spr
 
 pub fn CuedSpring.set_state(edit self, state: State<V>, now: Duration) fails SpringError {
   claim if succeeds { identical(@state_at(now), state) }
+  claim if succeeds { secures_due_cues(old self, self, now) }
+  claim (fails :before_last_change) == (now < (old self).changed_at())
   claim if fails { identical(self, old self) }
 
   var spring = copy @spring_at(now)

@@ -30,6 +30,9 @@ type Call = add(Tick, Spot, Feel?) | cancel | aim(Spot) | retune(Feel) | fling(S
 type Calls = List<(Call, Tick)> where it.size <= 16
 type Outcome = accepted | too_early | in_the_past
 
+// The present creeps forward with each call, and often steps back.
+fn present(calls_made: Int, lead: Tick) -> Duration { (calls_made + lead - 4) / 3 * tick }
+
 fn cue_for<V: Vector>(time: Tick, target: V, feel: Feel?) -> Cue<V> {
   Cue {
     time: time * tick,
@@ -136,8 +139,7 @@ fn expect_by_hand<V: Vector + Equal>(feel: Feel, snaps: Bool, calls: Calls, vect
   var queue = Queue { spring: Spring.new(vector(Spot { x: 0, y: 0 }), feel.tuning(), 0.5, snaps) }
   var spring = CuedSpring.new(queue.spring)
   for i, (call, lead) in calls {
-    // The present creeps forward, and often steps back.
-    now = (i + lead - 4) / 3 * tick
+    now = present(i, lead)
     before = spring
     expect make(edit spring, call, now, vector) == queue.make(call, now, vector)
     expect_same(spring, queue)
@@ -157,4 +159,21 @@ test "so do vectors that round" (feel: Feel, calls: Calls) {
   snaps = each(false, true)
   expect_by_hand(feel, snaps, calls, spot => Pixels { x: 40 * spot.x, y: spot.y })
   expect_by_hand(feel, snaps, calls, spot => Level { value: F32(spot.point().x) })
+}
+
+// This doesn't use the queue, which could share a mistake about when cues are let go.
+test "once a call has passed a cue, no later one gets in ahead of it" (feel: Feel, calls: Calls) {
+  var spring = CuedSpring.new(Spring.new(0.0, feel.tuning(), 0.5, snaps: each(false, true)))
+  var cue_times = List<Duration>(), passed = List<Duration>()
+  for i, (call, lead) in calls {
+    // There are only three targets, so many of the calls and cues change nothing.
+    now = present(i, lead)
+    if make(edit spring, call, now, spot => F64(spot.x / 2)) is not :accepted { continue }
+    expect passed.all(time => time <= now)
+
+    if call is :add(time, _, _) { cue_times.push(time * tick) }
+    passed += cue_times.filter(time => time <= now)
+    if call is :cancel { cue_times.clear() }
+    expect passed.all(time => time <= spring.changed_at()) and spring.changed_at() <= now
+  }
 }
