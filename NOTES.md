@@ -20,11 +20,12 @@
 14. Until it settles, a snapping spring moves just as one that doesn't snap would from the same state. The snap is never longer than my tolerance.
 15. A move settles no sooner for snapping, and at most a millisecond later. One that never settles never snaps.
 16. A spring snaps only if I asked for that when I made it, and no change or cue alters that. If I didn't ask, snapping makes no difference to any answer.
+17. Once I've set, cued or cancelled anything at or after a cue's time, no later call can drop that cue or get in ahead of it.
 
 ## Other rules
 - A new spring accepts any time, even a negative one, and has settled at all of them.
 - `is_settled` is false, and doesn't fail, for a time before the last change.
-- Setting the target or the tuning that a spring already has isn't a change, so it doesn't move `changed_at`. Two targets are the same if the vector's `length` of their difference is zero, and two tunings if they're `==`.
+- Setting the target or the tuning that a spring already has isn't a change, so it moves `changed_at` only as far as the cues that it lets go of. Two targets are the same if the vector's `length` of their difference is zero, and two tunings if they're `==`.
 - `set_state` is always a change, even if it's given the state that the spring is in.
 - When rounding makes a spring give its target in place of its position, its velocity is still the solution's. Only a snap stops it.
 - After any change, a snapping spring settles one microsecond later than it otherwise would. So it's never settled at the moment of a change, even one that leaves it at rest on its target. If that microsecond is past the end of a `Duration`'s range, it never settles.
@@ -36,8 +37,8 @@
 - A tuning is refused if its natural frequency is outside about 1e-154 to 1e154 per second, or its damping per unit of mass is over about 1e154.
 - A fade's share can be any float strictly between 0 and 1. With one under about 1e-298, even less than that may be left at the fade time, since the solution underflows.
 - A cue's target and tuning take effect together, so only the motion with both is checked for overflow.
-- Every accepted cue, and every other call that changes something, lets go of the cues due by then. A call that changes nothing lets go of none. That's setting the target or the tuning in force, or cancelling when no cue is waiting.
-- A cue for the target and the tuning that are in force when it falls due isn't a change, so letting go of it doesn't move `changed_at`. It still waits, and keeps the spring from being settled until its time.
+- A call lets go only of the cues that the spring has then. One that's added afterward, by a call that's stamped earlier, waits like any other.
+- A cue for the target and the tuning that are in force when it falls due doesn't restart the motion. It still waits, and keeps the spring from being settled until its time.
 - A cue that's dated at the present comes after one that's due at that same time, and doesn't replace it.
 - A cue that replaces another replaces all of it, so the old one's tuning is gone too.
 - If a cue is dated before its present, and that present is before the last change, the error is `:before_last_change`.

@@ -22,8 +22,12 @@ CueInThePast is Shown {
 pub type CuedSpring<V: Vector> {
   // The spring as of the last change, before any of the cues.
   start: Spring<V>,
+  // This is later than the start's own if the last cue that was let go changed nothing.
+  last_change: Duration,
   stages: Deque<Stage<V>>,
 }
+  claim @start.changed_at <= @last_change
+  claim every stage in @stages.items() { @last_change < stage.cue.time }
   claim is_in_order(@stages.items())
   claim is_plan(@start, @stages.items())
   claim every pub method { @snaps() == (old self).snaps() }
@@ -79,7 +83,7 @@ spec fn secures_due_cues<V: Vector>(
 pub fn CuedSpring.new(take spring: Spring<V>) -> CuedSpring<V> {
   claim result.snaps() == (old spring).snaps
 
-  CuedSpring { start: spring, stages: Deque() }
+  CuedSpring { last_change: spring.changed_at, start: spring, stages: Deque() }
 }
 
 pub fn CuedSpring.tolerance(self) -> F64 { @start.tolerance }
@@ -87,8 +91,8 @@ pub fn CuedSpring.tolerance(self) -> F64 { @start.tolerance }
 pub fn CuedSpring.snaps(self) -> Bool { @start.snaps }
 
 // The earliest time that the spring accepts. A cue only moves it once a call has let go of that
-// cue.
-pub fn CuedSpring.changed_at(self) -> Duration { @start.changed_at }
+// cue, and then does so even if it changed nothing.
+pub fn CuedSpring.changed_at(self) -> Duration { @last_change }
 
 // Returns the position and velocity, given every cue that's due by then. Times can come in any
 // order.
@@ -113,7 +117,7 @@ pub fn CuedSpring.waiting_at(self, now: Duration) -> List<Cue<V>> fails SpringEr
 // When it will report that it has settled, which is never before its last cue. It's none if it
 // never will.
 pub fn CuedSpring.settles_at(self) -> Duration? {
-  last = @stages.last() else return @start.settles_at
+  last = @stages.last() else return max(@last_change, try @start.settles_at)
   max(last.cue.time, try last.spring.settles_at)
 }
 
@@ -123,7 +127,7 @@ pub fn CuedSpring.is_settled(self, now: Duration) -> Bool {
   claim if result { now >= @changed_at() and @waiting_at(now).is_empty() }
   claim if result { @spring_at(now).is_settled(now) }
 
-  proof changes_move_forward(self, @stages.size)
+  proof cues_keep_snapping(self, @stages.size)
   @settles_at() is some(time) and now >= time
 }
 
@@ -143,8 +147,8 @@ pub fn CuedSpring.add_cue(edit self, cue: Cue<V>, now: Duration) fails SpringErr
 
   // It comes after any cue that's already due, even one for the same time.
   if cue.time == now {
-    proof letting_go_keeps_path(self, now)
-    return @restart(@spring_at(now).after(cue), now)
+    self = @restarted(@spring_at(now).after(cue), now)
+    return
   }
 
   @insert(cue)
@@ -162,12 +166,12 @@ pub fn CuedSpring.cancel_cues(edit self, now: Duration) fails SpringError {
   }
 
   @check_time(now)
-  proof letting_go_keeps_path(self, now)
-  if @count_due(now) < @stages.size { self = CuedSpring.new(@spring_at(now)) }
+  @let_go(now)
+  @stages = Deque()
 }
 
-// These three are as for a Spring. They come after the cues that are due by `now`, and the waiting
-// ones take over from the new path.
+// These three are as for a Spring. They come after the cues that are due by `now`, and let go of
+// those even if they change nothing else. The waiting ones take over from the new path.
 pub fn CuedSpring.set_target(edit self, target: V, now: Duration) fails SpringError {
   claim if succeeds { identical(@state_at(now), (old self).state_at(now)) }
   claim if succeeds { secures_due_cues(old self, self, now) }
@@ -175,10 +179,10 @@ pub fn CuedSpring.set_target(edit self, target: V, now: Duration) fails SpringEr
   claim if fails { identical(self, old self) }
 
   var spring = copy @spring_at(now)
-  if spring.has_target(target) { return }
+  if spring.has_target(target) { return @let_go(now) }
 
   spring.set_target(target, now)
-  @restart(spring, now)
+  self = @restarted(spring, now)
 }
 
 pub fn CuedSpring.set_tuning(edit self, tuning: Tuning, now: Duration) fails SpringError {
@@ -188,10 +192,10 @@ pub fn CuedSpring.set_tuning(edit self, tuning: Tuning, now: Duration) fails Spr
   claim if fails { identical(self, old self) }
 
   var spring = copy @spring_at(now)
-  if tuning == spring.tuning { return }
+  if tuning == spring.tuning { return @let_go(now) }
 
   spring.set_tuning(tuning, now)
-  @restart(spring, now)
+  self = @restarted(spring, now)
 }
 
 pub fn CuedSpring.set_state(edit self, state: State<V>, now: Duration) fails SpringError {
@@ -202,25 +206,29 @@ pub fn CuedSpring.set_state(edit self, state: State<V>, now: Duration) fails Spr
 
   var spring = copy @spring_at(now)
   spring.set_state(state, now)
-  @restart(spring, now)
+  self = @restarted(spring, now)
 }
 
 // Starts again from a spring that was changed at `now`, with the cues that are waiting then.
-fn CuedSpring.restart(edit self, take start: Spring<V>, now: Duration) fails SpringError {
+fn CuedSpring.restarted(self, take start: Spring<V>, now: Duration) -> CuedSpring<V>
+    fails SpringError {
   proved require start.changed_at <= now
-  claim if succeeds { identical(@start, old start) and @count_due(now) == 0 }
-  claim if fails { identical(self, old self) }
+  claim if succeeds {
+    identical(result.start, old start) and result.changed_at() == now
+  }
+
+  claim if succeeds { result.count_due(now) == 0 }
   claim never fails :before_last_change
 
   stages = Deque.of(plan(start, @cues_after(now)))
-  self = CuedSpring { start, stages }
+  CuedSpring { start, last_change: now, stages }
 }
 
 // Puts a cue in its place, and plans the later ones again.
 fn CuedSpring.insert(edit self, cue: Cue<V>) fails SpringError {
   proved require cue.time > @changed_at()
   claim if succeeds { keeps_path(old self, self, until: cue.time) }
-  claim identical(@start, old @start)
+  claim identical(@start, old @start) and @last_change == old @last_change
   claim if fails { identical(self, old self) }
   claim never fails :before_last_change
 
@@ -236,14 +244,19 @@ fn CuedSpring.let_go(edit self, now: Duration) {
 
   claim identical(@start, before.spring_after(before.count_due(now)))
   claim identical(@stages.items(), before.stages.items()[before.count_due(now)..])
-  claim before.changed_at() <= @changed_at() and before.snaps() == @snaps()
+  claim before.changed_at() <= @changed_at() <= max(now, before.changed_at())
+  claim secures_due_cues(before, self, now)
+  claim @snaps() == before.snaps() and @settles_at() == before.settles_at()
   claim every time: Duration {
     if @changed_at() <= time { identical(@state_at(time), before.state_at(time)) }
   }
 
   due = @count_due(now)
-  proof changes_move_forward(self, due)
-  @start = @spring_after(due)
+  if due == 0 { return }
+
+  proof cues_keep_snapping(self, due)
+  @start = @stages[due - 1].spring
+  @last_change = @stages[due - 1].cue.time
   for done in 0..due {
     invariant identical(@stages.items(), before.stages.items()[done..])
 
@@ -262,7 +275,7 @@ internal fn CuedSpring.spring_at(self, now: Duration) -> read Spring<V> fails Sp
   claim if succeeds { result.changed_at <= now and result.snaps == @snaps() }
 
   @check_time(now)
-  proof changes_move_forward(self, @count_due(now))
+  proof cues_keep_snapping(self, @count_due(now))
   @spring_after(@count_due(now))
 }
 

@@ -1,59 +1,25 @@
 part of cues
 
-// No cue alters whether a spring snaps, or moves its last change back.
-proof fn changes_move_forward<V: Vector>(spring: CuedSpring<V>, count: Size) {
+// No cue alters whether a spring snaps.
+proof fn cues_keep_snapping<V: Vector>(spring: CuedSpring<V>, count: Size) {
   require count <= spring.stages.size
 
-  claim spring.changed_at() <= spring.spring_after(count).changed_at
   claim spring.spring_after(count).snaps == spring.snaps()
 
-  if count > 0 { changes_move_forward(spring, count - 1) }
-}
-
-// A spring that's let go of its due cues can be read from the last one that was a change. Any cues
-// after that one changed nothing, so the same Spring was in force all along.
-proof fn letting_go_keeps_path<V: Vector>(spring: CuedSpring<V>, now: Duration) {
-  spec due = spring.count_due(now)
-  spec kept = spring.spring_after(due)
-
-  claim spring.changed_at() <= kept.changed_at
-  claim every time: Duration {
-    if kept.changed_at <= time and spring.count_due(time) <= due {
-      identical(spring.spring_after(spring.count_due(time)), kept)
-    }
-  }
-
-  changes_move_forward(spring, due)
-  prove every time: Duration {
-    if kept.changed_at <= time and spring.count_due(time) <= due {
-      identical(spring.spring_after(spring.count_due(time)), kept)
-    }
-  } by {
-    same_since_last_change(spring, due, time)
-  }
-}
-
-proof fn same_since_last_change<V: Vector>(spring: CuedSpring<V>, count: Size, time: Duration) {
-  require spring.count_due(time) <= count <= spring.stages.size
-  require spring.spring_after(count).changed_at <= time
-
-  claim identical(spring.spring_after(spring.count_due(time)), spring.spring_after(count))
-
-  if count > spring.count_due(time) { same_since_last_change(spring, count - 1, time) }
+  if count > 0 { cues_keep_snapping(spring, count - 1) }
 }
 
 proof fn rest_keeps_path<V: Vector>(before: CuedSpring<V>, after: CuedSpring<V>, now: Duration) {
   spec due = before.count_due(now)
 
+  require due > 0, after.changed_at() == before.stages[due - 1].cue.time
   require identical(after.start, before.spring_after(due))
   require identical(after.stages.items(), before.stages.items()[due..])
 
-  claim before.changed_at() <= after.changed_at()
   claim every time: Duration {
     if after.changed_at() <= time { identical(after.state_at(time), before.state_at(time)) }
   }
 
-  letting_go_keeps_path(before, now)
   prove every time: Duration {
     if after.changed_at() <= time { identical(after.state_at(time), before.state_at(time)) }
   } by {
@@ -74,7 +40,8 @@ proof fn new_tail_keeps_path<V: Vector>(
 ) {
   spec kept = before.count_due(until - 1us)
 
-  require before.changed_at() < until, identical(after.start, before.start)
+  require after.changed_at() == before.changed_at(), before.changed_at() < until
+  require identical(after.start, before.start)
   require kept < after.stages.size, after.stages[kept].cue.time == until
   require identical(after.stages.items()[..kept], before.stages.items()[..kept])
 

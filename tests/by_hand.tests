@@ -3,8 +3,14 @@
 import springs { Cue, CueInThePast, CuedSpring, Spring, SpringError, State, Tuning, Vector }
 import ./helpers { Feel, Level, Pixels, Spot }
 
-// The cues are in the order that they were added.
-type Queue<V: Vector> { spring: Spring<V>, cues: List<Cue<V>> = [] }
+// The cues are in the order that they were added. `made` has the times of those that are gone.
+type Queue<V: Vector> { spring: Spring<V>, cues: List<Cue<V>> = [], made: List<Duration> = [] }
+
+fn Queue.changed_at(self) -> Duration {
+  var latest = @spring.changed_at
+  for time in @made { latest = max(latest, time) }
+  latest
+}
 
 fn Queue.waiting_at(self, now: Duration) -> List<Cue<V>> {
   @cues.filter(cue => cue.time > now).sorted_by(cue => cue.time)
@@ -12,14 +18,16 @@ fn Queue.waiting_at(self, now: Duration) -> List<Cue<V>> {
 
 // Returns the queue once the cues that are due have been made, or fails if the time is too early.
 fn Queue.run_to(self, now: Duration) -> Queue<V> {
-  _ = @spring.state_at(now)
-  var spring = copy @spring
+  if now < @changed_at() { fail SpringError.before_last_change }
+
+  var spring = copy @spring, made = copy @made
   for cue in @cues.filter(cue => cue.time <= now).sorted_by(cue => cue.time) {
     if cue.tuning is some(tuning) { spring.set_tuning(tuning, cue.time) }
     spring.set_target(cue.target, cue.time)
+    made.push(cue.time)
   }
 
-  Queue { spring, cues: @waiting_at(now) }
+  Queue { spring, cues: @waiting_at(now), made }
 }
 
 // There are few times, so that they often coincide. They're far enough apart for some to settle in.
@@ -55,18 +63,9 @@ fn Queue.make<V: Vector + Equal>(
       next.cues.push(cue_for(time, vector(target), feel))
       next = next.run_to(now)
     }
-    :cancel => {
-      if next.cues.is_empty() { return :accepted }
-      next.cues.clear()
-    }
-    :aim(target) => {
-      if vector(target) == next.spring.target { return :accepted }
-      next.spring.set_target(vector(target), now)
-    }
-    :retune(feel) => {
-      if feel.tuning() == next.spring.tuning { return :accepted }
-      next.spring.set_tuning(feel.tuning(), now)
-    }
+    :cancel => next.cues.clear()
+    :aim(target) => next.spring.set_target(vector(target), now)
+    :retune(feel) => next.spring.set_tuning(feel.tuning(), now)
     :fling(from, push) => {
       next.spring.set_state(State { position: vector(from), velocity: vector(push) }, now)
     }
@@ -108,7 +107,7 @@ const read_times = List
   + [1m]
 
 fn expect_same<V: Vector + Equal>(spring: CuedSpring<V>, queue: Queue<V>) {
-  expect spring.changed_at() == queue.spring.changed_at and spring.snaps() == queue.spring.snaps
+  expect spring.changed_at() == queue.changed_at() and spring.snaps() == queue.spring.snaps
   for now in read_times {
     by_hand = queue.run_to(now) catch :before_last_change {
       expect spring.state_at(now) fails :before_last_change

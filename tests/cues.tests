@@ -151,12 +151,18 @@ test "once its cues are cancelled, a value carries on to the target in force" {
   expect show.cancel_cues(1s) fails :before_last_change
 }
 
-test "a call that changes nothing lets go of no cues" {
-  var show = the_show()
-  show.set_target(255.0, 3s)
-  show.set_tuning(Tuning.from_fade(3s, 0.01), 3s)
-  show.cancel_cues(4s)
-  expect show == the_show()
+test "a call that changes nothing else lets go of the due cues, and leaves the path from there on" {
+  var aimed = the_show(), retuned = the_show(), cancelled = the_show()
+  aimed.set_target(255.0, 3s)
+  retuned.set_tuning(Tuning.from_fade(3s, 0.01), 3s)
+  cancelled.cancel_cues(4s)
+
+  (show, last_due) = each((aimed, 2s), (retuned, 2s), (cancelled, 4s))
+  expect show.changed_at() == last_due and show.settles_at() == the_show().settles_at()
+  expect show.waiting_at(last_due) == the_show().waiting_at(last_due)
+  for now in [last_due, last_due + 1us, 4.5s, 20s] {
+    expect show.state_at(now) == the_show().state_at(now)
+  }
 }
 
 test "a change by hand is refused if it would make a waiting cue overflow" {

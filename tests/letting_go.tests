@@ -40,6 +40,13 @@ test "a target that's stamped early can't get in ahead of a cue that changed not
   expect is_at(light, 5.1s, 118.7239) and light.waiting_at(5.1s) == [later]
 }
 
+test "letting go of a last cue that changed nothing leaves the time of settling" {
+  var light = cued_for_5s(0.0)
+  expect light.settles_at() == 5s
+  light.cancel_cues(6s)
+  expect light.settles_at() == 5s and not light.is_settled(5s - 1us)
+}
+
 test "reading lets go of nothing" {
   var light = cued_for_5s(0.0)
   _ = light.state_at(6s)
