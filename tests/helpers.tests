@@ -34,6 +34,15 @@ pub Pixels is Vector {
   fn length(self) -> F64 { F64(@x).hypot(F64(@y)) }
 }
 
+// It rounds its products, but can be given any float.
+pub data Steps { count: F64 }
+
+pub Steps is Vector {
+  fn plus(self, other: Steps) -> Steps { Steps { count: @count + other.count } }
+  fn scaled(self, factor: F64) -> Steps { Steps { count: (@count * factor).round() } }
+  fn length(self) -> F64 { @count.abs() }
+}
+
 // A point for a test to generate. There are few, so that a target is sometimes set twice.
 pub type Coordinate = Int where -2 <= it <= 2
 pub data Spot { x: Coordinate, y: Coordinate }

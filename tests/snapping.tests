@@ -1,5 +1,5 @@
-import ../springs { Cue, CuedSpring, Spring, State, Tuning, Vector }
-import ./helpers { Pixels, Point, origin, rounds_to, settling_time }
+import ../springs { Cue, CuedSpring, Spring, State, Tuning }
+import ./helpers { Pixels, Point, Steps, origin, rounds_to, settling_time }
 
 const year = 24h * 365
 
@@ -104,15 +104,6 @@ test "whole pixels are within the tolerance before they snap" {
   spring.set_state(State { position: Pixels { x: 2 }, velocity: Pixels { x: -30 } }, 0s)
   before = settling_time(spring) - 1us
   expect spring.solution_at(before).position != home and spring.state_at(before).position == home
-}
-
-// It rounds its products, but can be given any float.
-data Steps { count: F64 }
-
-Steps is Vector {
-  fn plus(self, other: Steps) -> Steps { Steps { count: @count + other.count } }
-  fn scaled(self, factor: F64) -> Steps { Steps { count: (@count * factor).round() } }
-  fn length(self) -> F64 { @count.abs() }
 }
 
 test "a vector that rounds comes to rest on a target that's between its steps" {
