@@ -5,7 +5,7 @@
 
 part proofs/cues
 
-import ./springs { Spring, SpringError, State, Tuning, Vector }
+import ./springs { Spring, SpringError, State, Tuning, Vector, is_measurable }
 
 // A move that's due from its time on. With no tuning, it keeps the one in force when it falls due.
 pub data Cue<V: Vector> { time: Duration, target: V, tuning: Tuning? = none }
@@ -134,6 +134,7 @@ pub fn CuedSpring.is_settled(self, now: Duration) -> Bool {
 // Plans a move for `now` or later, in place of any waiting cue for the same time. The cues after it
 // are planned again, so it's quickest to add them in order.
 pub fn CuedSpring.add_cue(edit self, cue: Cue<V>, now: Duration) fails SpringError | CueInThePast {
+  claim if succeeds { is_measurable(cue.target) }
   claim (fails :before_last_change) == (now < (old self).changed_at())
   claim (fails CueInThePast) == ((old self).changed_at() <= now and cue.time < now)
   claim if fails { identical(self, old self) }
@@ -173,6 +174,7 @@ pub fn CuedSpring.cancel_cues(edit self, now: Duration) fails SpringError {
 // These three are as for a Spring. They come after the cues that are due by `now`, and let go of
 // those even if they change nothing else. The waiting ones take over from the new path.
 pub fn CuedSpring.set_target(edit self, target: V, now: Duration) fails SpringError {
+  claim if succeeds { is_measurable(target) }
   claim if succeeds { identical(@state_at(now), (old self).state_at(now)) }
   claim if succeeds { secures_due_cues(old self, self, now) }
   claim (fails :before_last_change) == (now < (old self).changed_at())
@@ -199,6 +201,7 @@ pub fn CuedSpring.set_tuning(edit self, tuning: Tuning, now: Duration) fails Spr
 }
 
 pub fn CuedSpring.set_state(edit self, state: State<V>, now: Duration) fails SpringError {
+  claim if succeeds { is_measurable(state.position) and is_measurable(state.velocity) }
   claim if succeeds { identical(@state_at(now), state) }
   claim if succeeds { secures_due_cues(old self, self, now) }
   claim (fails :before_last_change) == (now < (old self).changed_at())

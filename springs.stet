@@ -87,12 +87,19 @@ pub type Spring<V: Vector> {
     time > @changed_at or (time == @changed_at and is_within(@start.position, @target, @tolerance))
   }
 
+// A spring measures an offset by adding a negation. So a value that it's given has to be no
+// distance from itself by that measure, or it would head for the wrong place.
+internal spec fn is_measurable<V: Vector>(value: V) -> Bool {
+  value.plus(value.scaled(-1.0)).length() == 0.0
+}
+
 // Makes a spring that rests at a position, which is also its first target. The tolerance is how far
 // from its target it may be once it has settled, as the vector's `length` measures that. If it
 // snaps, it covers that last distance in one step as it settles, and stops.
 pub fn Spring.new(position: V, tuning: Tuning, tolerance: F64, snaps: Bool = false) -> Spring<V>
     fails SpringError {
   claim (fails :bad_tolerance) == not (F64.smallest_normal() <= tolerance <= F64.max_value())
+  claim if succeeds { is_measurable(position) }
   claim if succeeds {
     identical(result.target, position)
       and identical(result.tuning, tuning)
@@ -166,6 +173,7 @@ fn Spring.has_arrived(self, now: Duration) -> Bool {
 // Heads for a target from `now` on, with the position and velocity that the spring has then. The
 // target that it already has changes nothing, so a caller can set one on every frame.
 pub fn Spring.set_target(edit self, target: V, now: Duration) fails SpringError {
+  claim if succeeds { is_measurable(target) }
   claim if succeeds { identical(@state_at(now), (old self).state_at(now)) }
   claim if succeeds {
     if difference(target, old @target).length() == 0.0 {
@@ -212,6 +220,7 @@ pub fn Spring.set_tuning(edit self, tuning: Tuning, now: Duration) fails SpringE
 // Puts the value somewhere, with some velocity, as when a finger lets go of a panel. It keeps its
 // target.
 pub fn Spring.set_state(edit self, state: State<V>, now: Duration) fails SpringError {
+  claim if succeeds { is_measurable(state.position) and is_measurable(state.velocity) }
   claim if succeeds {
     identical(@state_at(now), state) and identical(@target, old @target) and @changed_at == now
   }
