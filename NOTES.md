@@ -21,6 +21,7 @@
 15. A move settles no sooner for snapping, and at most a millisecond later. One that never settles never snaps.
 16. A spring snaps only if I asked for that when I made it, and no change or cue alters that. If I didn't ask, snapping makes no difference to any answer.
 17. Once I've set, cued or cancelled anything at or after a cue's time, no later call can drop that cue or get in ahead of it.
+18. A value that my vector can't negate exactly is refused, and leaves my spring and its cues as they were.
 
 ## Other rules
 - A new spring accepts any time, even a negative one, and has settled at all of them.
@@ -33,6 +34,8 @@
 - A snapping spring snaps between cues, as it would by hand, though it doesn't report that it has settled while one is waiting.
 - After a snap, a float's velocity is a plain zero, and never a negative one.
 - Damping may be zero. Such a spring reports settling only if its whole swing is well within the tolerance.
+- A call fails with `:not_negatable` only if nothing else is wrong with it, not even an overflow at a waiting cue.
+- Only the values that a caller gives have to negate exactly. A change carries on from any state that the spring reached by itself.
 - A tolerance has to be finite and at least the smallest normal float, about 2.2e-308. Zero is refused.
 - A tuning is refused if its natural frequency is outside about 1e-154 to 1e154 per second, or its damping per unit of mass is over about 1e154.
 - A fade's share can be any float strictly between 0 and 1. With one under about 1e-298, even less than that may be left at the fade time, since the solution underflows.

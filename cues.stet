@@ -5,7 +5,7 @@
 
 part proofs/cues
 
-import ./springs { Spring, SpringError, State, Tuning, Vector, is_measurable }
+import ./springs { Spring, SpringError, State, Tuning, Vector, check_negation, is_measurable }
 
 // A move that's due from its time on. With no tuning, it keeps the one in force when it falls due.
 pub data Cue<V: Vector> { time: Duration, target: V, tuning: Tuning? = none }
@@ -147,10 +147,7 @@ pub fn CuedSpring.add_cue(edit self, cue: Cue<V>, now: Duration) fails SpringErr
   if cue.time < now { fail CueInThePast {} }
 
   // It comes after any cue that's already due, even one for the same time.
-  if cue.time == now {
-    self = @restarted(@spring_at(now).after(cue), now)
-    return
-  }
+  if cue.time == now { return @make_now(cue) }
 
   @insert(cue)
   @let_go(now)
@@ -180,11 +177,10 @@ pub fn CuedSpring.set_target(edit self, target: V, now: Duration) fails SpringEr
   claim (fails :before_last_change) == (now < (old self).changed_at())
   claim if fails { identical(self, old self) }
 
-  var spring = copy @spring_at(now)
-  if spring.has_target(target) { return @let_go(now) }
+  if not @spring_at(now).has_target(target) { return @make_now(Cue { time: now, target }) }
 
-  spring.set_target(target, now)
-  self = @restarted(spring, now)
+  check_negation(target)
+  @let_go(now)
 }
 
 pub fn CuedSpring.set_tuning(edit self, tuning: Tuning, now: Duration) fails SpringError {
@@ -201,15 +197,26 @@ pub fn CuedSpring.set_tuning(edit self, tuning: Tuning, now: Duration) fails Spr
 }
 
 pub fn CuedSpring.set_state(edit self, state: State<V>, now: Duration) fails SpringError {
-  claim if succeeds { is_measurable(state.position) and is_measurable(state.velocity) }
+  claim if succeeds {
+    is_measurable(state.position) and is_measurable(state.velocity)
+  }
+
   claim if succeeds { identical(@state_at(now), state) }
   claim if succeeds { secures_due_cues(old self, self, now) }
   claim (fails :before_last_change) == (now < (old self).changed_at())
   claim if fails { identical(self, old self) }
 
-  var spring = copy @spring_at(now)
-  spring.set_state(state, now)
-  self = @restarted(spring, now)
+  changed = @restarted(@spring_at(now).placed(state, now), now)
+  check_negation(state.position)
+  check_negation(state.velocity)
+  self = changed
+}
+
+// Makes a move that's dated at the present.
+fn CuedSpring.make_now(edit self, cue: Cue<V>) fails SpringError {
+  changed = @restarted(@spring_at(cue.time).after(cue), cue.time)
+  check_negation(cue.target)
+  self = changed
 }
 
 // Starts again from a spring that was changed at `now`, with the cues that are waiting then.
@@ -237,6 +244,7 @@ fn CuedSpring.insert(edit self, cue: Cue<V>) fails SpringError {
 
   kept = @count_due(cue.time - 1us)
   planned = plan(@spring_after(kept), [cue] + @cues_after(cue.time))
+  check_negation(cue.target)
   replace_tail(edit @stages, kept, planned)
   proof new_tail_keeps_path(old self, self, cue.time)
 }

@@ -220,6 +220,8 @@ pub proof fn a_good_spring_is_made(position: F64, tuning: Tuning, tolerance: F64
   require is_ordinary(position), tuning.is_ordinary(), 1e-300 <= tolerance <= 1e300
 
   claim Spring.new(position, tuning, tolerance) succeeds
+
+  no_difference_means_equal(position, position)
 }
 
 spec fn can_change(spring: Spring<F64>, now: Duration) -> Bool {
@@ -236,6 +238,7 @@ pub fn accept_target(edit spring: Spring<F64>, target: F64, now: Duration) {
   claim if can_change(before, now) and is_in_range(before.state_at(now), target) { succeeds }
   claim if not target.is_finite() { fails }
 
+  proof no_difference_means_equal(target, target)
   spring.set_target(target, now)
 }
 
@@ -243,6 +246,8 @@ pub fn accept_state(edit spring: Spring<F64>, state: State<F64>, now: Duration) 
   claim if can_change(old spring, now) and is_in_range(state, old spring.target) { succeeds }
   claim if not (state.position.is_finite() and state.velocity.is_finite()) { fails }
 
+  proof no_difference_means_equal(state.position, state.position)
+  proof no_difference_means_equal(state.velocity, state.velocity)
   spring.set_state(state, now)
 }
 

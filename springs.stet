@@ -21,7 +21,8 @@ pub type CueInThePast = cues.CueInThePast
 
 // What a spring needs of the value that it moves. Sums and products may round, even to whole
 // numbers, but they need room for negative values. Scaling by a whole number may round only as a
-// float does, and `scaled(-1.0)` has to negate exactly.
+// float does, and `scaled(-1.0)` has to negate exactly. A position, velocity or target is refused
+// if adding that negation to it doesn't give a length of zero.
 //
 // Each change is checked for overflow in this arithmetic. So a type that panics on overflow needs
 // room for 4 * target, 4 * offset * max(1, frequency) and 4 * velocity * max(1, 1 / frequency),
@@ -44,7 +45,7 @@ F64 is Vector {
 // Where a value is at one moment, and how far it's moving per second.
 pub data State<V: Vector> { position: V, velocity: V }
 
-pub type SpringError = before_last_change | not_finite | bad_tolerance
+pub type SpringError = before_last_change | not_finite | bad_tolerance | not_negatable
 
 SpringError is Shown {
   fn text(self) -> Text {
@@ -52,6 +53,7 @@ SpringError is Shown {
       :before_last_change => "the time is before the spring's last change"
       :not_finite => "a vector isn't finite, or is so large that the spring's motion could overflow"
       :bad_tolerance => "a spring's tolerance must be finite and positive, and not subnormal"
+      :not_negatable => "a vector can't be negated exactly, as when its type rounds or saturates"
     }
   }
 }
@@ -114,7 +116,9 @@ pub fn Spring.new(position: V, tuning: Tuning, tolerance: F64, snaps: Bool = fal
   at_rest = State { position, velocity: position.scaled(0.0) }
 
   // It starts on its target, so it has no snap to wait for.
-  Spring { ..launch(at_rest, position, dawn_of_time, tuning, tolerance, snaps: false), snaps }
+  resting = launch(at_rest, position, dawn_of_time, tuning, tolerance, snaps: false)
+  check_negation(position)
+  Spring { ..resting, snaps }
 }
 
 // Returns the position and velocity at any time from the last change on. Times can come in any
@@ -189,9 +193,11 @@ pub fn Spring.set_target(edit self, target: V, now: Duration) fails SpringError 
   claim if fails { identical(self, old self) }
 
   if now < @changed_at { fail :before_last_change }
-  if @has_target(target) { return }
+  if @has_target(target) { return check_negation(target) }
 
-  self = launch(@state_at(now), target, now, @tuning, @tolerance, @snaps)
+  changed = launch(@state_at(now), target, now, @tuning, @tolerance, @snaps)
+  check_negation(target)
+  self = changed
 }
 
 // Moves with a tuning from `now` on, with the position and velocity that the spring has then. The
@@ -220,7 +226,10 @@ pub fn Spring.set_tuning(edit self, tuning: Tuning, now: Duration) fails SpringE
 // Puts the value somewhere, with some velocity, as when a finger lets go of a panel. It keeps its
 // target.
 pub fn Spring.set_state(edit self, state: State<V>, now: Duration) fails SpringError {
-  claim if succeeds { is_measurable(state.position) and is_measurable(state.velocity) }
+  claim if succeeds {
+    is_measurable(state.position) and is_measurable(state.velocity)
+  }
+
   claim if succeeds {
     identical(@state_at(now), state) and identical(@target, old @target) and @changed_at == now
   }
@@ -230,9 +239,17 @@ pub fn Spring.set_state(edit self, state: State<V>, now: Duration) fails SpringE
   claim (fails :before_last_change) == (now < old @changed_at)
   claim if fails { identical(self, old self) }
 
+  changed = @placed(state, now)
+  check_negation(state.position)
+  check_negation(state.velocity)
+  self = changed
+}
+
+// Returns the spring in another state. Like `after`, it leaves `check_negation` to its caller.
+internal fn Spring.placed(self, state: State<V>, now: Duration) -> Spring<V> fails SpringError {
   if now < @changed_at { fail :before_last_change }
 
-  self = launch(state, @target, now, @tuning, @tolerance, @snaps)
+  launch(state, @target, now, @tuning, @tolerance, @snaps)
 }
 
 // Returns what making a cue by hand would make of the spring. It sets the target and the tuning at
@@ -254,6 +271,12 @@ internal fn Spring.after(self, cue: Cue<V>) -> Spring<V> fails SpringError {
 
 internal fn Spring.has_target(self, target: V) -> Bool {
   difference(target, @target).length() == 0.0
+}
+
+// A call makes this check last, so that an early time, a NaN or an overflow gets its own error.
+// It's only for what a caller gives, since a spring has to carry on from any state that it reaches.
+internal fn check_negation<V: Vector>(given: V) fails SpringError {
+  if difference(given, given).length() != 0.0 { fail :not_negatable }
 }
 
 // Returns a spring that's in a given state at a given time. Every spring is made here.

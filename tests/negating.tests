@@ -1,5 +1,5 @@
 // Values that their vectors can't negate exactly, so that no offset from them is right.
-import springs { Cue, CuedSpring, Spring, State, Tuning, Vector }
+import springs { Cue, CueInThePast, CuedSpring, Spring, State, Tuning, Vector }
 import ./helpers { Steps }
 
 // A whole level whose sums and products saturate at 0 and 255.
@@ -23,23 +23,23 @@ fn steps(count: F64) -> Steps { Steps { count } }
 
 test "a level that saturates is refused anywhere but at zero" {
   (off, on) = (Dimmer { level: 0 }, Dimmer { level: 200 })
-  expect spring_at(on) fails
+  expect spring_at(on) fails :not_negatable
 
   var fader = spring_at(off)
-  expect fader.set_target(on, 0s) fails
+  expect fader.set_target(on, 0s) fails :not_negatable
 
   var cued = CuedSpring.new(fader)
-  expect cued.set_target(on, 0s) fails
-  expect cued.add_cue(Cue { time: 5s, target: on }, 0s) fails
+  expect cued.set_target(on, 0s) fails :not_negatable
+  expect cued.add_cue(Cue { time: 5s, target: on }, 0s) fails :not_negatable
   expect cued.is_settled(10s) and cued.state_at(10s).position == off and cued.target_at(10s) == off
 }
 
 test "a target, position or velocity that's between a vector's steps is refused" {
   var spring = spring_at(steps(0.0))
-  expect spring.set_target(steps(7.3), 0s) fails
+  expect spring.set_target(steps(7.3), 0s) fails :not_negatable
   for (position, velocity) in [(7.3, 0.0), (4.0, 0.3)] {
     state = State { position: steps(position), velocity: steps(velocity) }
-    expect spring.set_state(state, 0s) fails
+    expect spring.set_state(state, 0s) fails :not_negatable
   }
 
   spring.set_target(steps(7.0), 0s)
@@ -47,6 +47,78 @@ test "a target, position or velocity that's between a vector's steps is refused"
 
   var plain = spring_at(0.0)
   expect plain.set_target(7.3, 0s) succeeds
+}
+
+// It has a cue that's due at 1 s, and one at 2 s that would overflow from 1e250.
+fn show() -> CuedSpring<Steps> {
+  var spring = CuedSpring.new(spring_at(steps(0.0)))
+  spring.set_target(steps(3.0), 0s)
+  spring.add_cue(Cue { time: 1s, target: steps(7.0) }, 0s)
+  spring.add_cue(Cue { time: 2s, target: steps(0.0), tuning: Tuning.new(1e200, 0.0) }, 0s)
+  spring
+}
+
+test "a refusal lets go of no cue, and replaces none" {
+  var spring = show()
+  (good, bad) = (steps(4.0), steps(7.3))
+  expect spring.set_target(bad, 1s) fails :not_negatable
+  expect spring.set_state(State { position: bad, velocity: good }, 1s) fails :not_negatable
+  expect spring.set_state(State { position: good, velocity: bad }, 1s) fails :not_negatable
+  expect spring.add_cue(Cue { time: each(1s, 2s, 3s), target: bad }, 1s) fails :not_negatable
+  expect spring == show()
+}
+
+test "a call that's wrong in another way too gets that error" {
+  bad = steps(7.3)
+  expect Spring.new(bad, Tuning.from_period(1s), 0.0) fails :bad_tolerance
+  expect spring_at(steps(each(F64.nan(), F64.infinity()))) fails :not_finite
+
+  var plain = spring_at(steps(0.0))
+  plain.set_target(steps(3.0), 0s)
+  expect plain.set_target(bad, -1s) fails :before_last_change
+  expect plain.set_state(State { position: bad, velocity: steps(1e308) }, 1s) fails :not_finite
+
+  var cued = show()
+  expect cued.set_target(bad, -1s) fails :before_last_change
+  expect cued.add_cue(Cue { time: 0s, target: bad }, 1s) fails CueInThePast {}
+  expect cued.set_state(State { position: steps(1e250), velocity: bad }, 1s) fails :not_finite
+}
+
+// Its sums round too, and its products round down.
+data Notches { count: F64 }
+
+Notches is Vector {
+  fn plus(self, other: Notches) -> Notches { Notches { count: (@count + other.count).round() } }
+  fn scaled(self, factor: F64) -> Notches { Notches { count: (@count * factor).floor() } }
+  fn length(self) -> F64 { @count.abs() }
+}
+
+test "such a target is refused even if it measures the same as the one in force" {
+  var plain = spring_at(Notches { count: 7.0 }), cued = CuedSpring.new(plain)
+  expect plain.set_target(Notches { count: 7.3 }, 0s) fails :not_negatable
+  expect cued.set_target(Notches { count: 7.3 }, 0s) fails :not_negatable
+}
+
+// It saturates at -128 and 127, so it can negate all but the first.
+data Pan { value: F64 }
+
+fn pan(value: F64) -> Pan { Pan { value: value.clamp(-128.0, 127.0) } }
+
+Pan is Vector {
+  fn plus(self, other: Pan) -> Pan { pan(@value + other.value) }
+  fn scaled(self, factor: F64) -> Pan { pan(@value * factor) }
+  fn length(self) -> F64 { @value.abs() }
+}
+
+test "a good change isn't refused for a state that the spring reached by itself" {
+  var spring = spring_at(pan(0.0))
+  spring.set_target(pan(-100.0), 0s)
+  before = spring.state_at(50ms)
+  expect before.velocity == pan(-128.0)
+
+  spring.set_target(pan(0.0), 50ms)
+  spring.set_tuning(Tuning.from_period(1s), 50ms)
+  expect spring.state_at(50ms) == before
 }
 
 // A number for a test to generate, which is a whole one a quarter of the time.

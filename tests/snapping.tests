@@ -106,9 +106,10 @@ test "whole pixels are within the tolerance before they snap" {
   expect spring.solution_at(before).position != home and spring.state_at(before).position == home
 }
 
-test "a vector that rounds comes to rest on a target that's between its steps" {
-  (zero, target) = (Steps { count: 0.0 }, Steps { count: 7.3 })
+test "a vector that rounds comes to rest on one of its steps, and can't be sent between them" {
+  (zero, target) = (Steps { count: 0.0 }, Steps { count: 7.0 })
   var spring = Spring.new(zero, Tuning.from_period(400ms), 0.5, snaps: true)
+  expect spring.set_target(Steps { count: 7.3 }, 0s) fails :not_negatable
   spring.set_target(target, 0s)
   expect spring.state_at(settling_time(spring)) == State { position: target, velocity: zero }
 }

@@ -13,7 +13,7 @@ test "a match on the errors needs no arms for fades or cues" (
   of_tuning: TuningError,
 ) {
   match of_spring {
-    :before_last_change | :not_finite | :bad_tolerance => {}
+    :before_last_change | :not_finite | :bad_tolerance | :not_negatable => {}
   }
 
   match of_tuning {
