@@ -91,6 +91,17 @@ test "a change after the snap starts from rest on the target" {
   expect spring.state_at(time + each(0s, 1us, 1s)) == at_rest(255.0)
 }
 
+test "a fader that's retuned on every frame reports settling once it has snapped" {
+  var spring = fader()
+  for frame in 1..=1000 {
+    now = frame * 16ms
+    spring.set_tuning(Tuning.from_period(400ms + frame * 1us), now)
+    expect spring.changed_at == now and spring.is_settled(now) == (frame >= 37)
+    if frame == 36 { expect rounds_to(spring.state_at(now).position, 254.6985) }
+    if frame >= 37 { expect spring.state_at(now) == at_rest(255.0) }
+  }
+}
+
 test "a very stiff spring is within the tolerance before it snaps" {
   var spring = Spring.new(0.0, Tuning.from_period(1us), 0.5, snaps: true)
   spring.set_target(255.0, 0s)
@@ -148,4 +159,21 @@ test "a last cue that's within the tolerance isn't reported as settled until it 
   spring.add_cue(Cue { time: 10s, target: 254.9 }, 0s)
   expect spring.state_at(10s) == at_rest(255.0) and not spring.is_settled(10s)
   expect spring.settles_at() == 10s + 1us and spring.state_at(10s + 1us) == at_rest(254.9)
+}
+
+test "a light that has snapped is settled as it's retuned, by a cue or by hand" {
+  var spring = light()
+  slack = Tuning.from_period(1m)
+  spring.add_cue(Cue { time: 10s, target: 255.0, tuning: slack }, now: each(0s, 10s))
+  expect spring.settles_at() == 10s and spring.tuning_at(10s) == slack
+
+  spring.set_tuning(Tuning.from_period(1s), 11s)
+  expect spring.is_settled(11s) and spring.state_at(11s) == at_rest(255.0)
+}
+
+test "a retuned light isn't settled while a cue is waiting" {
+  var spring = light()
+  spring.add_cue(Cue { time: 20s, target: 255.0 }, 0s)
+  spring.set_tuning(Tuning.from_period(1m), 10s)
+  expect not spring.is_settled(10s) and spring.settles_at() == 20s
 }
