@@ -184,6 +184,7 @@ pub fn CuedSpring.set_target(edit self, target: V, now: Duration) fails SpringEr
 }
 
 pub fn CuedSpring.set_tuning(edit self, tuning: Tuning, now: Duration) fails SpringError {
+  claim if @snaps() and (old self).is_settled(now) { @is_settled(now) }
   claim if succeeds { identical(@state_at(now), (old self).state_at(now)) }
   claim if succeeds { secures_due_cues(old self, self, now) }
   claim (fails :before_last_change) == (now < (old self).changed_at())

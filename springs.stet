@@ -203,6 +203,7 @@ pub fn Spring.set_target(edit self, target: V, now: Duration) fails SpringError 
 // Moves with a tuning from `now` on, with the position and velocity that the spring has then. The
 // tuning that it already has changes nothing.
 pub fn Spring.set_tuning(edit self, tuning: Tuning, now: Duration) fails SpringError {
+  claim if @snaps and (old self).is_settled(now) { @is_settled(now) }
   claim if succeeds { identical(@state_at(now), (old self).state_at(now)) }
   claim if succeeds {
     if tuning == old @tuning {
@@ -258,6 +259,10 @@ internal fn Spring.after(self, cue: Cue<V>) -> Spring<V> fails SpringError {
   claim if succeeds { @changed_at <= result.changed_at <= cue.time }
   claim if succeeds { identical(result.state_at(cue.time), @state_at(cue.time)) }
   claim if succeeds { identical(result, self) or result.changed_at == cue.time }
+  claim if succeeds and @snaps and @is_settled(cue.time) and @has_target(cue.target) {
+    result.is_settled(cue.time)
+  }
+
   claim if succeeds { result.snaps == @snaps }
   claim (fails :before_last_change) == (cue.time < @changed_at)
 

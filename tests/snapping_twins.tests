@@ -52,6 +52,7 @@ fn expect_snapping<V: Vector + Equal>(
   zero = vector(Spot { x: 0, y: 0 })
   var spring = Spring.new(zero, feel.tuning(), 0.5 * 10.0.powi(decade), snaps: true), now = 0s
   for (change, wait) in changes {
+    before = spring
     var from = spring.state_at(now)
     match change {
       :aim(target) => spring.set_target(vector(target), now)
@@ -61,6 +62,10 @@ fn expect_snapping<V: Vector + Equal>(
         spring.set_state(from, now)
       }
     }
+
+    // Only a change that gives it somewhere to go makes a caller start drawing again.
+    is_moved = change is :fling(_, _) or spring.target != before.target
+    expect spring.is_settled(now) == (before.is_settled(now) and not is_moved)
 
     expect spring.snaps
     if spring.changed_at == now { expect_like_its_twin(spring, from, zero) }
