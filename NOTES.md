@@ -1,7 +1,7 @@
 # Notes
 
 ## Open questions about the spec
-- Should a snapping spring smooth a target that creeps? A move that's well within the tolerance settles at once, so it snaps at once, however slow the spring is. A target that moves that little on every frame is then followed with no lag, where a spring that doesn't snap would trail it. Holding it back would break the limit of a millisecond, so for now the answer is a smaller tolerance.
+None.
 
 ## Rules that must always hold
 1. My value is where a real mass on a damped spring would be, whether the spring bounces, eases in, or is a hair from critical damping, up to my vector's rounding at each change and read. The only departure is a snap that I asked for.
@@ -29,7 +29,7 @@
 - Setting the target or the tuning that a spring already has isn't a change, so it moves `changed_at` only as far as the cues that it lets go of. Two targets are the same if the vector's `length` of their difference is zero, and two tunings if they're `==`.
 - `set_state` is always a change, even if it's given the state that the spring is in.
 - When rounding makes a spring give its target in place of its position, its velocity is still the solution's. Only a snap stops it.
-- After any change, a snapping spring settles one microsecond later than it otherwise would. So it's never settled at the moment of a change, even one that leaves it at rest on its target. If that microsecond is past the end of a `Duration`'s range, it never settles.
+- A snapping spring that's retuned after it has snapped has that moment as both `changed_at` and `settles_at`. After any other change, it settles one microsecond later than it otherwise would, even if `set_state` leaves it at rest on its target. If that microsecond is past the end of a `Duration`'s range, it never settles.
 - A change or a cue that comes after a snap starts from the target, at rest.
 - A snapping spring snaps between cues, as it would by hand, though it doesn't report that it has settled while one is waiting.
 - After a snap, a float's velocity is a plain zero, and never a negative one.

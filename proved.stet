@@ -172,15 +172,20 @@ fn change_with_twin<V: Vector>(
   now: Duration,
   later: Duration,
 ) -> Spring<V> {
-  claim if succeeds and is_snapping_move(old spring, spring) { settles_just_after(spring, result) }
+  claim if succeeds and is_snapping_move(old spring, spring, change) {
+    settles_just_after(spring, result)
+  }
+
   claim if succeeds
-      and is_snapping_move(old spring, spring)
+      and is_snapping_move(old spring, spring, change)
       and now <= later < end_of_time
       and not spring.is_settled(later) {
     identical(spring.state_at(later), result.state_at(later))
   }
 
-  claim if succeeds and is_snapping_move(old spring, spring) and spring.settles_at is some(time) {
+  claim if succeeds
+      and is_snapping_move(old spring, spring, change)
+      and spring.settles_at is some(time) {
     is_a_short_step(spring.state_at(time - 1us).position, spring.target, spring.tolerance)
   }
 
@@ -197,8 +202,15 @@ fn change_with_twin<V: Vector>(
 
 const end_of_time = Duration.from_seconds(Int.max_value())
 
-spec fn is_snapping_move<V: Vector>(before: Spring<V>, after: Spring<V>) -> Bool {
-  before.snaps and not identical(before, after)
+// Retuning a spring that has snapped starts no move, and `set_tuning` claims that it stays settled.
+spec fn is_snapping_move<V: Vector>(
+  before: Spring<V>,
+  after: Spring<V>,
+  change: Change<V>,
+) -> Bool {
+  before.snaps
+    and not identical(before, after)
+    and not (change is :retune(_) and before.is_settled(after.changed_at))
 }
 
 spec fn settles_just_after<V: Vector>(snapping: Spring<V>, plain: Spring<V>) -> Bool {

@@ -86,7 +86,9 @@ pub type Spring<V: Vector> {
   claim @tolerance.is_finite() and @tolerance >= F64.smallest_normal()
   claim not could_overflow(@target, difference(@start.position, @target), @start.velocity, @tuning)
   claim if @settles_at is some(time) {
-    time > @changed_at or (time == @changed_at and is_within(@start.position, @target, @tolerance))
+    time > @changed_at
+      or (time == @changed_at and is_within(@start.position, @target, @tolerance))
+      or (time == @changed_at and @snaps and identical(@start.position, @target))
   }
 
 // A spring measures an offset by adding a negation. So a value that it's given has to be no
@@ -201,7 +203,7 @@ pub fn Spring.set_target(edit self, target: V, now: Duration) fails SpringError 
 }
 
 // Moves with a tuning from `now` on, with the position and velocity that the spring has then. The
-// tuning that it already has changes nothing.
+// tuning that it already has changes nothing. A snapping spring that has settled stays settled.
 pub fn Spring.set_tuning(edit self, tuning: Tuning, now: Duration) fails SpringError {
   claim if @snaps and (old self).is_settled(now) { @is_settled(now) }
   claim if succeeds { identical(@state_at(now), (old self).state_at(now)) }
@@ -221,7 +223,13 @@ pub fn Spring.set_tuning(edit self, tuning: Tuning, now: Duration) fails SpringE
   if now < @changed_at { fail :before_last_change }
   if tuning == @tuning { return }
 
-  self = launch(@state_at(now), @target, now, tuning, @tolerance, @snaps)
+  self = @retuned(tuning, now)
+}
+
+// A spring that has snapped is at rest on its target, so it has no other snap to wait for.
+fn Spring.retuned(self, tuning: Tuning, now: Duration) -> Spring<V> fails SpringError {
+  changed = launch(@state_at(now), @target, now, tuning, @tolerance, @snaps)
+  if @snaps and @is_settled(now) { Spring { ..changed, settles_at: now } } else { changed }
 }
 
 // Puts the value somewhere, with some velocity, as when a finger lets go of a panel. It keeps its
@@ -266,12 +274,14 @@ internal fn Spring.after(self, cue: Cue<V>) -> Spring<V> fails SpringError {
   claim if succeeds { result.snaps == @snaps }
   claim (fails :before_last_change) == (cue.time < @changed_at)
 
-  state = @state_at(cue.time)
-  new_target = if @has_target(cue.target) { none } else { cue.target }
-  new_tuning = if cue.tuning == @tuning { none } else { cue.tuning }
-  if new_target is none and new_tuning is none { return self }
+  if cue.time < @changed_at { fail :before_last_change }
 
-  launch(state, new_target else @target, cue.time, new_tuning else @tuning, @tolerance, @snaps)
+  new_tuning = if cue.tuning == @tuning { none } else { cue.tuning }
+  if @has_target(cue.target) {
+    return if new_tuning is some(tuning) { @retuned(tuning, cue.time) } else { self }
+  }
+
+  launch(@state_at(cue.time), cue.target, cue.time, new_tuning else @tuning, @tolerance, @snaps)
 }
 
 internal fn Spring.has_target(self, target: V) -> Bool {

@@ -28,16 +28,21 @@ fn expect_like_its_twin<V: Vector + Equal>(spring: Spring<V>, from: State<V>, ze
   var twin = Spring.new(spring.target, spring.tuning, spring.tolerance)
   twin.set_state(from, start)
 
+  at_rest = State { position: spring.target, velocity: zero }
   var times = List.filled_by(30, power => start + (2.pow(power) - 1) * 1us)
   expect (spring.settles_at is none) == (twin.settles_at is none)
   if spring.settles_at is some(time) and twin.settles_at is some(twin_time) {
     expect twin_time <= time <= twin_time + 1ms
-    last_step = spring.target.plus(spring.state_at(time - 1us).position.scaled(-1.0))
-    expect last_step.length() <= spring.tolerance
-    times += [time - 1us, time, time + 1us]
+    times += [time, time + 1us]
+    if time == start {
+      expect from == at_rest
+    } else {
+      last_step = spring.target.plus(spring.state_at(time - 1us).position.scaled(-1.0))
+      expect last_step.length() <= spring.tolerance
+      times.push(time - 1us)
+    }
   }
 
-  at_rest = State { position: spring.target, velocity: zero }
   for now in times {
     expect spring.state_at(now) == if spring.is_settled(now) { at_rest } else { twin.state_at(now) }
   }
