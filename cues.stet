@@ -5,17 +5,12 @@
 
 part proofs/cues
 
-import ./springs { Spring, SpringError, State, Tuning, Vector, check_negation, is_measurable }
+import ./springs {
+  CueInThePast, Spring, SpringError, State, Tuning, Vector, check_negation, is_measurable,
+}
 
 // A move that's due from its time on. With no tuning, it keeps the one in force when it falls due.
 pub data Cue<V: Vector> { time: Duration, target: V, tuning: Tuning? = none }
-
-// This isn't a case of SpringError, since callers' matches on that would stop compiling.
-pub data CueInThePast {}
-
-CueInThePast is Shown {
-  fn text(self) -> Text { "the cue is dated before the present" }
-}
 
 // A spring that takes cues. It's a type of its own because it owns memory, and callers rely on a
 // Spring being a plain value that's copied without allocating.

@@ -13,11 +13,8 @@ import ./cues
 import ./tuning
 
 pub type Tuning = tuning.Tuning
-pub type TuningError = tuning.TuningError
-pub type FadeError = tuning.FadeError
 pub type CuedSpring<V: Vector> = cues.CuedSpring<V>
 pub type Cue<V: Vector> = cues.Cue<V>
-pub type CueInThePast = cues.CueInThePast
 
 // What a spring needs of the value that it moves. Sums and products may round, even to whole
 // numbers, but they need room for negative values. Scaling by a whole number may round only as a
@@ -45,6 +42,9 @@ F64 is Vector {
 // Where a value is at one moment, and how far it's moving per second.
 pub data State<V: Vector> { position: V, velocity: V }
 
+// Every error is declared in this module, since a caller can't pass a private module's type on to
+// most other languages, even by an alias.
+
 pub type SpringError = before_last_change | not_finite | bad_tolerance | not_negatable
 
 SpringError is Shown {
@@ -56,6 +56,39 @@ SpringError is Shown {
       :not_negatable => "a vector can't be negated exactly, as when its type rounds or saturates"
     }
   }
+}
+
+pub type TuningError = bad_stiffness | bad_damping | bad_mass | bad_period | out_of_range
+
+TuningError is Shown {
+  fn text(self) -> Text {
+    match self {
+      :bad_stiffness => "a spring's stiffness must be finite and more than zero"
+      :bad_damping => "a spring's damping must be finite and not negative"
+      :bad_mass => "a spring's mass must be finite and more than zero"
+      :bad_period => "a spring's period must be more than zero"
+      :out_of_range => "the spring is too fast or too slow to work out in 64-bit floats"
+    }
+  }
+}
+
+// These aren't cases of TuningError, since callers' matches on that would stop compiling.
+pub type FadeError = bad_fade_time | bad_share
+
+FadeError is Shown {
+  fn text(self) -> Text {
+    match self {
+      :bad_fade_time => "a fade's time must be more than zero"
+      :bad_share => "the share that a fade leaves must be more than 0 and less than 1"
+    }
+  }
+}
+
+// This isn't a case of SpringError, since callers' matches on that would stop compiling.
+pub data CueInThePast {}
+
+CueInThePast is Shown {
+  fn text(self) -> Text { "the cue is dated before the present" }
 }
 
 const dawn_of_time = Duration.from_seconds(Int.min_value())

@@ -6,6 +6,7 @@
 // type of vector.
 
 import math { tau }
+import ./springs { FadeError, TuningError }
 
 // How quickly a spring moves and how much it bounces. All three rates are per second.
 pub type Tuning {
@@ -21,32 +22,6 @@ Tuning is Equal
 // An underdamped spring has the angular frequency of its swings, and an overdamped one has the gap
 // between its two rates of decay. Both go to zero at critical damping.
 type Regime = underdamped(F64) | critical | overdamped(F64)
-
-pub type TuningError = bad_stiffness | bad_damping | bad_mass | bad_period | out_of_range
-
-TuningError is Shown {
-  fn text(self) -> Text {
-    match self {
-      :bad_stiffness => "a spring's stiffness must be finite and more than zero"
-      :bad_damping => "a spring's damping must be finite and not negative"
-      :bad_mass => "a spring's mass must be finite and more than zero"
-      :bad_period => "a spring's period must be more than zero"
-      :out_of_range => "the spring is too fast or too slow to work out in 64-bit floats"
-    }
-  }
-}
-
-// These aren't cases of TuningError, since callers' matches on that would stop compiling.
-pub type FadeError = bad_fade_time | bad_share
-
-FadeError is Shown {
-  fn text(self) -> Text {
-    match self {
-      :bad_fade_time => "a fade's time must be more than zero"
-      :bad_share => "the share that a fade leaves must be more than 0 and less than 1"
-    }
-  }
-}
 
 // These are the frequencies for which it's proved that a spring accepts good changes.
 internal spec fn Tuning.is_ordinary(self) -> Bool { 1e-12 <= @natural_frequency <= 1e12 }
