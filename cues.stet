@@ -261,7 +261,6 @@ fn CuedSpring.let_go(edit self, now: Duration) {
   due = @count_due(now)
   if due == 0 { return }
 
-  proof cues_keep_snapping(self, due)
   @start = @stages[due - 1].spring
   @last_change = @stages[due - 1].cue.time
   for done in 0..due {

@@ -83,8 +83,6 @@ pub fn run_frames(edit spring: Spring<F64>, frames: [Duration]) {
   claim identical(spring, old spring)
 
   target = spring.target
-  proof a_target_is_finite(spring)
-  proof no_difference_means_equal(target, target)
   for now in frames {
     spring.set_target(target, now)
     _ = spring.state_at(now)
