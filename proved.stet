@@ -353,6 +353,13 @@ pub fn read_cued_number(spring: CuedSpring<F64>, now: Duration) -> State<F64> {
   spring.state_at(now)
 }
 
+// Letting go of cues doesn't allocate, and nor does dropping the rest.
+pub fn cancel_cued_number(edit spring: CuedSpring<F64>, now: Duration) {
+  claim never allocates
+
+  spring.cancel_cues(now)
+}
+
 // A spring with no cues is still a plain value, which can be copied and changed without allocating.
 pub fn retune_a_copy(spring: Spring<F64>, tuning: Tuning, now: Duration) -> Spring<F64> {
   claim cost.steps() <= 200
