@@ -1,7 +1,5 @@
 import springs { Cue, CueInThePast, CuedSpring, Spring, State, Tuning }
-import ./helpers { Point, origin, rounds_to }
-
-fn fader() -> CuedSpring<F64> { CuedSpring.new(Spring.new(0.0, Tuning.from_period(1s), 0.5)) }
+import ./helpers { Point, everyday, is_at, origin, rounds_to }
 
 fn fade_up() -> Cue<F64> {
   Cue { time: 2s, target: 255.0, tuning: Tuning.from_fade(3s, 0.01) }
@@ -10,14 +8,10 @@ fn fade_up() -> Cue<F64> {
 const blackout = Cue { time: 4s, target: 0.0 }
 
 fn the_show() -> CuedSpring<F64> {
-  var show = fader()
+  var show = CuedSpring.new(everyday(0.0, period: 1s))
   show.add_cue(blackout, 0s)
   show.add_cue(fade_up(), 0s)
   show
-}
-
-fn is_at(spring: CuedSpring<F64>, now: Duration, figure: F64) -> Bool {
-  rounds_to(spring.state_at(now).position, figure)
 }
 
 fn expect_the_show(show: CuedSpring<F64>) {
@@ -81,7 +75,7 @@ test "adding a cue lets go of those that are due, and doesn't otherwise move the
 }
 
 test "a spring at rest isn't settled while a cue waits, even one that changes nothing" {
-  var spring = fader()
+  var spring = CuedSpring.new(everyday(0.0, period: 1s))
   expect spring.is_settled(1s)
   spring.add_cue(Cue { time: 1h, target: each(0.0, 0.1) }, 1s)
   expect not spring.is_settled(1s) and not spring.is_settled(1h - 1us)
@@ -89,7 +83,7 @@ test "a spring at rest isn't settled while a cue waits, even one that changes no
 }
 
 test "a cue is refused if it would make a later one overflow" {
-  var spring = fader()
+  var spring = CuedSpring.new(everyday(0.0, period: 1s))
   spring.add_cue(Cue { time: 2s, target: 1e300 }, 0s)
   before = spring
   stiff = Cue { time: 1s, target: 0.0, tuning: Tuning.new(1e40, 0.0) }
@@ -104,7 +98,7 @@ test "a cue's target is only checked with its own tuning" {
 }
 
 test "a spring follows 10,000 cues" {
-  var spring = fader()
+  var spring = CuedSpring.new(everyday(0.0, period: 1s))
   for i in 1..=10_000 {
     spring.add_cue(Cue { time: i * 500ms, target: F64(i % 2 * 255) }, 0s)
   }
@@ -129,7 +123,7 @@ test "a waiting cue with no tuning keeps one that's set by hand" {
 }
 
 test "a point is placed by hand between two cues" {
-  var spring = CuedSpring.new(Spring.new(origin, Tuning.from_period(400ms), 0.5))
+  var spring = CuedSpring.new(everyday(origin))
   bouncy = Tuning.from_period(400ms, 0.5)
   spring.add_cue(Cue { time: 50ms, target: Point { x: 300.0, y: 400.0 } }, 0s)
   spring.add_cue(Cue { time: 200ms, target: Point { x: 0.0, y: 400.0 }, tuning: bouncy }, 0s)
@@ -166,7 +160,7 @@ test "a call that changes nothing else lets go of the due cues, and leaves the p
 }
 
 test "a change by hand is refused if it would make a waiting cue overflow" {
-  var spring = fader()
+  var spring = CuedSpring.new(everyday(0.0, period: 1s))
   spring.add_cue(Cue { time: 500ms, target: 1.0 }, 0s)
   spring.add_cue(Cue { time: 2s, target: 1e200, tuning: Tuning.new(1e200, 0.0) }, 0s)
   before = spring

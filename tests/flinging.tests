@@ -1,5 +1,5 @@
 import springs { Spring, State, Tuning }
-import ./helpers { Feel, Point, Spot, distance, origin, uncorrected }
+import ./helpers { Feel, Point, Spot, distance, origin, time_of, uncorrected }
 
 test "a fling from the target disturbs a spring, which then comes back" {
   var spring = Spring.new(0.0, Tuning.new(4.0, 4.0), 0.01)
@@ -74,7 +74,7 @@ test "the settling time allows for a fling in any direction" {
       angle = F64(degrees).to_radians()
       velocity = Point { x: speed * angle.cos(), y: speed * angle.sin() }
       spring.set_state(State { position: Point { x, y: 0.0 }, velocity }, 0s)
-      time = spring.settles_at else panic("a damped spring settles")
+      time = time_of(spring.settles_at)
 
       // The spring keeps half of the tolerance for rounding, and there's next to none at the
       // origin.
@@ -93,7 +93,7 @@ test "a huge fling on a very stiff spring settles to a tiny tolerance" {
   var spring = Spring.new(target, tuning, 0.99 * target * F64.epsilon())
   for tenths in 5..=20 {
     spring.set_state(State { position: target, velocity: F64(tenths) * 1e299 }, 0s)
-    time = spring.settles_at else panic("a damped spring settles")
+    time = time_of(spring.settles_at)
     for step in 0..100 {
       expect uncorrected(spring, time + step * 3ms).position == target
     }
@@ -107,7 +107,7 @@ test "a huge offset settles to a tiny tolerance, though the target's floats are 
   var spring = Spring.new(target, tuning, 0.99 * target * F64.epsilon())
   for tenths in 5..=20 {
     spring.set_state(State { position: F64(tenths) * 1e299, velocity: 0.0 }, 0s)
-    time = spring.settles_at else panic("a damped spring settles")
+    time = time_of(spring.settles_at)
     for step in 0..100 {
       expect uncorrected(spring, time + step * 50ms).position == target
     }

@@ -1,4 +1,4 @@
-import ../springs { Spring, State, Tuning, Vector }
+import ../springs { CuedSpring, Spring, State, Tuning, Vector }
 
 pub data Point { x: F64, y: F64 }
 
@@ -49,6 +49,10 @@ pub data Spot { x: Coordinate, y: Coordinate }
 
 pub fn Spot.point(self) -> Point { Point { x: 33.3 * F64(@x), y: 0.7 * F64(@y) } }
 
+// A target, and how long it is until the next one.
+pub data Move { target: Spot, wait_ms: u8 }
+pub type Moves = List<Move> where it.size <= 12
+
 pub const stiffness = 100.0
 
 pub table Feel | damping: F64 {
@@ -65,8 +69,19 @@ pub table Feel | damping: F64 {
 
 pub fn Feel.tuning(self) -> Tuning { Tuning.new(stiffness, @damping) }
 
-pub fn settling_time<V: Vector>(spring: Spring<V>) -> Duration {
-  spring.settles_at else panic("the spring never settles")
+// The spring that most figures are given for. It's at rest, with a tolerance of 0.5.
+pub fn everyday<V: Vector>(
+  position: V,
+  period: Duration = 400ms,
+  damping_ratio: F64 = 1.0,
+  snaps: Bool = false,
+) -> Spring<V> {
+  Spring.new(position, Tuning.from_period(period, damping_ratio), 0.5, snaps)
+}
+
+// Unwraps the `settles_at` of a spring that has to settle.
+pub fn time_of(settles_at: Duration?) -> Duration {
+  settles_at else panic("the spring never settles")
 }
 
 // Reads a spring, and expects that `state_at` didn't have to correct the solution. That correction
@@ -79,3 +94,7 @@ pub fn uncorrected<V: Vector + Equal>(spring: Spring<V>, now: Duration) -> State
 
 // Compares a number with a figure that's given to four decimal places.
 pub fn rounds_to(x: F64, figure: F64) -> Bool { x.is_near(figure, 0.00005) }
+
+pub fn is_at(spring: CuedSpring<F64>, now: Duration, figure: F64) -> Bool {
+  rounds_to(spring.state_at(now).position, figure)
+}

@@ -1,19 +1,11 @@
 // Calls whose times arrive out of order, around a cue that has fallen due.
-import springs { Cue, CuedSpring, Spring, Tuning }
-import ./helpers { rounds_to }
-
-fn dark_light() -> CuedSpring<F64> {
-  CuedSpring.new(Spring.new(0.0, Tuning.from_period(400ms), 0.5))
-}
+import springs { Cue, CuedSpring, Tuning }
+import ./helpers { everyday, is_at }
 
 fn cued_for_5s(target: F64) -> CuedSpring<F64> {
-  var light = dark_light()
+  var light = CuedSpring.new(everyday(0.0))
   light.add_cue(Cue { time: 5s, target }, 0s)
   light
-}
-
-fn is_at(light: CuedSpring<F64>, now: Duration, figure: F64) -> Bool {
-  rounds_to(light.state_at(now).position, figure)
 }
 
 test "a cancel that's stamped early can't undo a move that was also made by hand" {
@@ -55,7 +47,7 @@ test "reading lets go of nothing" {
 }
 
 test "with no cues, the target or tuning that a spring has changes nothing, and nor does a cancel" {
-  var light = dark_light()
+  var light = CuedSpring.new(everyday(0.0))
   light.set_target(255.0, 0s)
   before = light
   light.set_target(255.0, 150ms)

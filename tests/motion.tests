@@ -1,5 +1,5 @@
 import springs { Spring, State, Tuning }
-import ./helpers { Feel, Level, Point, Spot, distance, origin, stiffness }
+import ./helpers { Feel, Level, Moves, Point, distance, origin, stiffness }
 
 test "a new spring rests where it was put, at any time" {
   spring = Spring.new(7.5, each(Feel.all).tuning(), 0.01)
@@ -38,9 +38,6 @@ fn Mass.run(edit self, target: F64, damping: F64, ms: Int) {
     @velocity += (a1 + 2.0 * a2 + 2.0 * a3 + a4) * h / 6.0
   }
 }
-
-data Move { target: Spot, wait_ms: u8 }
-type Moves = List<Move> where it.size <= 12
 
 test "a spring agrees with Newton's law in small steps" (feel: Feel, moves: Moves) {
   var spring = Spring.new(origin, feel.tuning(), 0.01), x = Mass {}, y = Mass {}, now = 0s

@@ -1,6 +1,6 @@
 // Values that their vectors can't negate exactly, so that no offset from them is right.
 import springs { Cue, CueInThePast, CuedSpring, Spring, State, Tuning, Vector }
-import ./helpers { Steps }
+import ./helpers { Steps, everyday, time_of }
 
 // A whole level whose sums and products saturate at 0 and 255.
 data Dimmer { level: u8 }
@@ -15,17 +15,13 @@ Dimmer is Vector {
   fn length(self) -> F64 { F64(@level) }
 }
 
-fn spring_at<V: Vector>(position: V) -> Spring<V> {
-  Spring.new(position, Tuning.from_period(400ms), 0.5)
-}
-
 fn steps(count: F64) -> Steps { Steps { count } }
 
 test "a level that saturates is refused anywhere but at zero" {
   (off, on) = (Dimmer { level: 0 }, Dimmer { level: 200 })
-  expect spring_at(on) fails :not_negatable
+  expect everyday(on) fails :not_negatable
 
-  var fader = spring_at(off)
+  var fader = everyday(off)
   expect fader.set_target(on, 0s) fails :not_negatable
 
   var cued = CuedSpring.new(fader)
@@ -35,7 +31,7 @@ test "a level that saturates is refused anywhere but at zero" {
 }
 
 test "a target, position or velocity that's between a vector's steps is refused" {
-  var spring = spring_at(steps(0.0))
+  var spring = everyday(steps(0.0))
   expect spring.set_target(steps(7.3), 0s) fails :not_negatable
   for (position, velocity) in [(7.3, 0.0), (4.0, 0.3)] {
     state = State { position: steps(position), velocity: steps(velocity) }
@@ -45,13 +41,13 @@ test "a target, position or velocity that's between a vector's steps is refused"
   spring.set_target(steps(7.0), 0s)
   expect spring.is_settled(10s) and spring.state_at(10s).position == steps(7.0)
 
-  var plain = spring_at(0.0)
+  var plain = everyday(0.0)
   expect plain.set_target(7.3, 0s) succeeds
 }
 
 // It has a cue that's due at 1 s, and one at 2 s that would overflow from 1e250.
 fn show() -> CuedSpring<Steps> {
-  var spring = CuedSpring.new(spring_at(steps(0.0)))
+  var spring = CuedSpring.new(everyday(steps(0.0)))
   spring.set_target(steps(3.0), 0s)
   spring.add_cue(Cue { time: 1s, target: steps(7.0) }, 0s)
   spring.add_cue(Cue { time: 2s, target: steps(0.0), tuning: Tuning.new(1e200, 0.0) }, 0s)
@@ -71,9 +67,9 @@ test "a refusal lets go of no cue, and replaces none" {
 test "a call that's wrong in another way too gets that error" {
   bad = steps(7.3)
   expect Spring.new(bad, Tuning.from_period(1s), 0.0) fails :bad_tolerance
-  expect spring_at(steps(each(F64.nan(), F64.infinity()))) fails :not_finite
+  expect everyday(steps(each(F64.nan(), F64.infinity()))) fails :not_finite
 
-  var plain = spring_at(steps(0.0))
+  var plain = everyday(steps(0.0))
   plain.set_target(steps(3.0), 0s)
   expect plain.set_target(bad, -1s) fails :before_last_change
   expect plain.set_state(State { position: bad, velocity: steps(1e308) }, 1s) fails :not_finite
@@ -94,7 +90,7 @@ Notches is Vector {
 }
 
 test "such a target is refused even if it measures the same as the one in force" {
-  var plain = spring_at(Notches { count: 7.0 }), cued = CuedSpring.new(plain)
+  var plain = everyday(Notches { count: 7.0 }), cued = CuedSpring.new(plain)
   expect plain.set_target(Notches { count: 7.3 }, 0s) fails :not_negatable
   expect cued.set_target(Notches { count: 7.3 }, 0s) fails :not_negatable
 }
@@ -111,7 +107,7 @@ Pan is Vector {
 }
 
 test "a good change isn't refused for a state that the spring reached by itself" {
-  var spring = spring_at(pan(0.0))
+  var spring = everyday(pan(0.0))
   spring.set_target(pan(-100.0), 0s)
   before = spring.state_at(50ms)
   expect before.velocity == pan(-128.0)
@@ -136,7 +132,7 @@ fn Call.numbers(self) -> List<F64> {
 
 fn make<V: Vector>(edit spring: CuedSpring<V>, call: Call, given: [V], now: Duration) {
   match call {
-    :make(_) => spring = CuedSpring.new(spring_at(given[0]))
+    :make(_) => spring = CuedSpring.new(everyday(given[0]))
     :aim(_) => spring.set_target(given[0], now)
     :fling(_, _) => spring.set_state(State { position: given[0], velocity: given[1] }, now)
     :cue(_, wait) => spring.add_cue(Cue { time: now + wait * 1s, target: given[0] }, now)
@@ -150,7 +146,7 @@ fn expect_to_arrive<V: Vector + Equal>(
   number: fn(V) -> F64,
   is_good: fn(F64) -> Bool,
 ) {
-  var target = vector(0.0), spring = CuedSpring.new(spring_at(target))
+  var target = vector(0.0), spring = CuedSpring.new(everyday(target))
   for i, call in calls {
     (now, before) = (i * 10s, spring)
     given = call.numbers().map(x => vector(x))
@@ -160,7 +156,7 @@ fn expect_to_arrive<V: Vector + Equal>(
     }
 
     if call is not :fling(_, _) { target = given[0] }
-    settles_at = spring.settles_at() else panic("a damped spring settles")
+    settles_at = time_of(spring.settles_at())
     for time in [settles_at, now + 9s] {
       expect number(spring.state_at(time).position).is_near(number(target), spring.tolerance())
     }

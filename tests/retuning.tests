@@ -1,8 +1,8 @@
 import springs { Spring, Tuning }
-import ./helpers { Feel, rounds_to }
+import ./helpers { Feel, everyday, rounds_to, time_of }
 
 test "a bouncy panel is made firm on its way" {
-  var panel = Spring.new(0.0, Tuning.from_period(400ms, 0.5), 0.5)
+  var panel = everyday(0.0, damping_ratio: 0.5)
   panel.set_target(300.0, 0s)
   before = panel.state_at(100ms)
   expect rounds_to(before.position, 194.1983) and rounds_to(before.velocity, 2426.2055)
@@ -26,7 +26,7 @@ test "the tuning that a spring already has changes nothing" {
 test "a new tuning disturbs a settled spring" {
   var spring = Spring.new(0.0, Tuning.from_period(10ms, 0.1), 0.5)
   spring.set_target(300.0, 0s)
-  time = spring.settles_at else panic("a damped spring settles")
+  time = time_of(spring.settles_at)
 
   // It's still moving, and a slack spring lets it coast away.
   spring.set_tuning(Tuning.from_period(1m), time)

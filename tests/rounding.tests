@@ -1,11 +1,11 @@
 // Vectors whose own rounding can be as large as the tolerance.
 import springs { Spring, State, Tuning, Vector }
-import ./helpers { Feel, Level, Pixels, Point, distance, origin, uncorrected }
+import ./helpers { Feel, Level, Pixels, Point, distance, everyday, origin, time_of, uncorrected }
 
 // The offset's term rounds to 1, and the velocity's, which should cancel most of it, rounds to 0.
 test "whole pixels whose terms round apart are on target once settled" {
   home = Pixels { x: 0 }
-  var spring = Spring.new(home, Tuning.from_period(400ms), 0.5)
+  var spring = everyday(home)
   spring.set_state(State { position: Pixels { x: 2 }, velocity: Pixels { x: -30 } }, 0s)
   expect spring.settles_at == 139_886us
   for ms in 0..500 {
@@ -46,7 +46,7 @@ test "an F32 from far away stays within a tolerance that's finer than its floats
     var spring = Spring.new(target, Tuning.new(1.0, 1e6), tolerance)
     position = Level { value: F32(1e29 * (1.0 + F64(step) / 10.0)) }
     spring.set_state(State { position, velocity: Level { value: 0.0 } }, 0s)
-    time = spring.settles_at else panic("a damped spring settles")
+    time = time_of(spring.settles_at)
     expect spring.state_at(time).position == target
   }
 }
@@ -112,7 +112,7 @@ test "however a vector rounds, its true motion has settled when it reports so" (
     pixels = trial.spring((x, y) => Pixels { x, y })
     fixed = trial.spring((x, y) => Fixed { x, y })
     for report in [pixels.settles_at, fixed.settles_at] {
-      time = report else panic("a damped spring settles")
+      time = time_of(report)
       for step in 0..12 {
         // The other half of the tolerance is kept for rounding.
         position = uncorrected(exact, time + time * step / 16).position
@@ -126,7 +126,7 @@ test "whole pixels stay by the true path at any speed, even as they settle" (thr
   for trial in throw.trials() {
     exact = trial.spring(point)
     pixels = trial.spring((x, y) => Pixels { x, y })
-    time = pixels.settles_at else panic("a damped spring settles")
+    time = time_of(pixels.settles_at)
     for step in 0..=16 {
       // Each coordinate is the sum of two rounded terms, so it can be a whole pixel out.
       now = time * step / 8

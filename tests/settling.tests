@@ -1,5 +1,5 @@
 import springs { Spring, Tuning }
-import ./helpers { Feel, Level, Spot, distance, origin, settling_time, uncorrected }
+import ./helpers { Feel, Level, Moves, distance, origin, time_of, uncorrected }
 
 test "a new spring has settled, and a new target disturbs it" {
   var spring = Spring.new(0.0, Feel.bouncy.tuning(), 0.5)
@@ -7,7 +7,7 @@ test "a new spring has settled, and a new target disturbs it" {
   spring.set_target(100.0, 1s)
   expect not spring.is_settled(0s) and not spring.is_settled(1s)
 
-  time = settling_time(spring)
+  time = time_of(spring.settles_at)
   expect not spring.is_settled(time - 1us) and spring.is_settled(time) and spring.is_settled(1h)
 }
 
@@ -21,7 +21,7 @@ test "a spring that's flying past its target hasn't settled" {
 test "setting the same target again doesn't disturb a spring" {
   var spring = Spring.new(0.0, Feel.firm.tuning(), 0.5)
   spring.set_target(100.0, 0s)
-  time = settling_time(spring)
+  time = time_of(spring.settles_at)
   spring.set_target(100.0, each(100ms, time, 1h))
   expect spring.settles_at == time
 }
@@ -45,8 +45,6 @@ test "a spring that would settle after the end of time never reports it" {
   expect not late.is_settled(end)
 }
 
-data Move { target: Spot, wait_ms: u8 }
-type Moves = List<Move> where it.size <= 8
 type Digits = Int where -2 <= it <= 16
 
 test "once settled, a spring stays within its tolerance" (
@@ -77,7 +75,7 @@ test "rounding doesn't carry a settled spring outside its tolerance" {
   var spring = Spring.new(Level { value: 0.0 }, each(Feel.ringing, :critical, :soft).tuning(), 0.99)
   spring.set_target(target, 0s)
   for step in 0..1000 {
-    expect uncorrected(spring, settling_time(spring) + step * 1ms).position == target
+    expect uncorrected(spring, time_of(spring.settles_at) + step * 1ms).position == target
   }
 }
 
@@ -86,7 +84,7 @@ test "a spring settles from a huge distance to a tiny tolerance" {
   var spring = Spring.new(1e300, each(Feel.bouncy, :critical, :sluggish).tuning(), tolerance)
   spring.set_target(0.0, 0s)
   for step in 0..1000 {
-    expect uncorrected(spring, settling_time(spring) + step * 1ms).position.abs() <= tolerance
+    expect uncorrected(spring, time_of(spring.settles_at) + step * 1ms).position.abs() <= tolerance
   }
 }
 
@@ -96,9 +94,9 @@ test "the report of an everyday move isn't very late" {
   var spring = Spring.new(0.0, feel.tuning(), 0.5)
   spring.set_target(300.0, 0s)
 
-  var last_outside = settling_time(spring)
+  var last_outside = time_of(spring.settles_at)
   while spring.state_at(last_outside).position.is_near(300.0, 0.5) { last_outside -= 1ms }
-  expect settling_time(spring) <= last_outside * 8 / 5
+  expect time_of(spring.settles_at) <= last_outside * 8 / 5
 }
 
 test "a tolerance that's zero, negative, subnormal or not finite is refused" {

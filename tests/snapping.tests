@@ -1,11 +1,11 @@
 import ../springs { Cue, CuedSpring, Spring, State, Tuning }
-import ./helpers { Pixels, Point, Steps, origin, rounds_to, settling_time }
+import ./helpers { Pixels, Point, Steps, everyday, origin, rounds_to, time_of }
 
 const year = 24h * 365
 
-// A fader that's sent from zero to full at time zero.
-fn fader(damping_ratio: F64 = 1.0, snaps: Bool = true) -> Spring<F64> {
-  var spring = Spring.new(0.0, Tuning.from_period(400ms, damping_ratio), 0.5, snaps)
+// A spring that's sent from zero to full at time zero.
+fn sent_to_full(damping_ratio: F64 = 1.0, snaps: Bool = true) -> Spring<F64> {
+  var spring = everyday(0.0, damping_ratio: damping_ratio, snaps: snaps)
   spring.set_target(255.0, 0s)
   spring
 }
@@ -17,23 +17,23 @@ fn is_near(state: State<F64>, position: F64, velocity: F64) -> Bool {
 fn at_rest(position: F64) -> State<F64> { State { position, velocity: 0.0 } }
 
 test "a fader moves as usual, and is exactly at full once it has settled" {
-  spring = fader()
+  spring = sent_to_full()
   expect is_near(spring.state_at(100ms), 118.7239, 1307.9519)
   expect rounds_to(spring.state_at(550ms).position, 254.5649) and not spring.is_settled(550ms)
 
-  now = each(settling_time(spring), 600ms, year)
+  now = each(time_of(spring.settles_at), 600ms, year)
   expect spring.is_settled(now) and spring.state_at(now) == at_rest(255.0)
 }
 
 test "a spring doesn't snap unless it's asked to" {
   var spring = Spring.new(0.0, Tuning.from_period(400ms), 0.5)
   spring.set_target(255.0, 0s)
-  expect not spring.snaps and spring == fader(snaps: false)
+  expect not spring.snaps and spring == sent_to_full(snaps: false)
   expect spring.is_settled(600ms) and is_near(spring.state_at(600ms), 254.7855, 3.0465)
 }
 
 test "a fader that's sent on snaps to its new target" {
-  var spring = fader()
+  var spring = sent_to_full()
   spring.set_target(100.0, 150ms)
   expect rounds_to(spring.state_at(300ms).position, 136.2200)
   expect rounds_to(spring.state_at(650ms).position, 100.4276)
@@ -41,7 +41,7 @@ test "a fader that's sent on snaps to its new target" {
 }
 
 test "passing through the target doesn't make a spring snap" {
-  spring = fader(damping_ratio: 0.5)
+  spring = sent_to_full(damping_ratio: 0.5)
   expect is_near(spring.state_at(154ms), 255.0477, 1194.6450)
   expect rounds_to(spring.state_at(231ms).position, 296.5735)
   expect spring.state_at(1s) == at_rest(255.0)
@@ -59,20 +59,20 @@ test "a point that's flung comes back to exactly where it was" {
 }
 
 test "a spring that never settles never snaps" {
-  spring = fader(damping_ratio: 0.0)
+  spring = sent_to_full(damping_ratio: 0.0)
   expect spring.settles_at is none
   expect is_near(spring.state_at(10.05s), 74.6878, 2832.3379)
 }
 
 test "a new snapping spring has settled at every time, with no sign on its zero velocity" {
-  spring = Spring.new(-3.0, Tuning.from_period(400ms), 0.5, snaps: true)
+  spring = everyday(-3.0, snaps: true)
   now = each(spring.changed_at, -1h, 0s, year)
   expect spring.snaps and spring.is_settled(now) and spring.state_at(now) == at_rest(-3.0)
   expect spring.state_at(now).velocity.bits() == 0
 }
 
 test "a move that's within the tolerance doesn't jump as it's made, but snaps just after" {
-  var spring = fader()
+  var spring = sent_to_full()
   spring.set_target(255.1, 1s)
   expect spring.state_at(1s) == at_rest(255.0) and not spring.is_settled(1s)
   expect spring.state_at(1s + 1us) == at_rest(255.1) and spring.is_settled(1s + 1us)
@@ -85,14 +85,14 @@ test "a move that's within the tolerance doesn't jump as it's made, but snaps ju
 
 // Without snapping, this spring is still moving as it settles, and a slack tuning lets it coast.
 test "a change after the snap starts from rest on the target" {
-  var spring = fader(damping_ratio: 0.1)
-  time = settling_time(spring)
+  var spring = sent_to_full(damping_ratio: 0.1)
+  time = time_of(spring.settles_at)
   spring.set_tuning(Tuning.from_period(1m), time)
   expect spring.state_at(time + each(0s, 1us, 1s)) == at_rest(255.0)
 }
 
 test "a fader that's retuned on every frame reports settling once it has snapped" {
-  var spring = fader()
+  var spring = sent_to_full()
   for frame in 1..=1000 {
     now = frame * 16ms
     spring.set_tuning(Tuning.from_period(400ms + frame * 1us), now)
@@ -105,36 +105,36 @@ test "a fader that's retuned on every frame reports settling once it has snapped
 test "a very stiff spring is within the tolerance before it snaps" {
   var spring = Spring.new(0.0, Tuning.from_period(1us), 0.5, snaps: true)
   spring.set_target(255.0, 0s)
-  expect spring.state_at(settling_time(spring) - 1us).position.is_near(255.0, 0.5)
+  expect spring.state_at(time_of(spring.settles_at) - 1us).position.is_near(255.0, 0.5)
 }
 
 // The solution rounds to a pixel from home here, which a spring that doesn't snap would correct.
 test "whole pixels are within the tolerance before they snap" {
   home = Pixels { x: 0 }
-  var spring = Spring.new(home, Tuning.from_period(400ms), 0.5, snaps: true)
+  var spring = everyday(home, snaps: true)
   spring.set_state(State { position: Pixels { x: 2 }, velocity: Pixels { x: -30 } }, 0s)
-  before = settling_time(spring) - 1us
+  before = time_of(spring.settles_at) - 1us
   expect spring.solution_at(before).position != home and spring.state_at(before).position == home
 }
 
 test "a vector that rounds comes to rest on one of its steps, and can't be sent between them" {
   (zero, target) = (Steps { count: 0.0 }, Steps { count: 7.0 })
-  var spring = Spring.new(zero, Tuning.from_period(400ms), 0.5, snaps: true)
+  var spring = everyday(zero, snaps: true)
   expect spring.set_target(Steps { count: 7.3 }, 0s) fails :not_negatable
   spring.set_target(target, 0s)
-  expect spring.state_at(settling_time(spring)) == State { position: target, velocity: zero }
+  expect spring.state_at(time_of(spring.settles_at)) == State { position: target, velocity: zero }
 }
 
 test "a change at the end of time leaves no time to snap in" {
   end = Duration.from_seconds(Int.max_value())
-  var spring = fader()
+  var spring = sent_to_full()
   spring.set_target(255.1, end)
   expect spring.state_at(end) == at_rest(255.0) and spring.settles_at is none
 }
 
 // A light with one cue, to fade up to full.
 fn light() -> CuedSpring<F64> {
-  var spring = CuedSpring.new(Spring.new(0.0, Tuning.from_period(1s), 0.5, snaps: true))
+  var spring = CuedSpring.new(everyday(0.0, period: 1s, snaps: true))
   spring.add_cue(Cue { time: 2s, target: 255.0, tuning: Tuning.from_fade(3s, 0.01) }, 0s)
   spring
 }
