@@ -154,7 +154,7 @@ test "a point with cues takes the path that it would by hand" (feel: Feel, calls
   expect_by_hand(feel, each(false, true), calls, spot => spot.point())
 }
 
-test "so do vectors that round" (feel: Feel, calls: Calls) {
+test "a vector that rounds takes the same path with cues as by hand" (feel: Feel, calls: Calls) {
   snaps = each(false, true)
   expect_by_hand(feel, snaps, calls, spot => Pixels { x: 40 * spot.x, y: spot.y })
   expect_by_hand(feel, snaps, calls, spot => Level { value: F32(spot.point().x) })

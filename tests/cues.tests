@@ -1,18 +1,5 @@
 import springs { Cue, CueInThePast, CuedSpring, Spring, State, Tuning }
-import ./helpers { Point, everyday, is_at, origin, rounds_to }
-
-fn fade_up() -> Cue<F64> {
-  Cue { time: 2s, target: 255.0, tuning: Tuning.from_fade(3s, 0.01) }
-}
-
-const blackout = Cue { time: 4s, target: 0.0 }
-
-fn the_show() -> CuedSpring<F64> {
-  var show = CuedSpring.new(everyday(0.0, period: 1s))
-  show.add_cue(blackout, 0s)
-  show.add_cue(fade_up(), 0s)
-  show
-}
+import ./helpers { Point, blackout, everyday, fade_up, is_at, origin, rounds_to, the_show }
 
 fn expect_the_show(show: CuedSpring<F64>) {
   for (now, figure) in [(6s, 16.1974), (1s, 0.0), (3s, 165.3765), (4s, 238.4428), (5s, 87.0735)] {
@@ -59,19 +46,6 @@ test "a cue in the past or with a bad number is refused, and the show goes on" {
 
   expect_the_show(show)
   expect show == the_show()
-}
-
-test "adding a cue lets go of those that are due, and doesn't otherwise move the last change" {
-  var show = the_show()
-  encore = Cue { time: 9s, target: 9.0 }
-  show.add_cue(encore, 3s)
-  expect show.changed_at() == 2s and show.waiting_at(2s) == [blackout, encore]
-  expect show.state_at(1s) fails :before_last_change
-  expect show.target_at(1s) fails :before_last_change
-  expect show.tuning_at(1s) fails :before_last_change
-  expect show.waiting_at(1s) fails :before_last_change
-  expect show.add_cue(Cue { time: each(0s, 9s), target: 1.0 }, 1s) fails :before_last_change
-  expect show.add_cue(Cue { time: 2.5s, target: 1.0 }, 2s) succeeds
 }
 
 test "a spring at rest isn't settled while a cue waits, even one that changes nothing" {
@@ -143,20 +117,6 @@ test "once its cues are cancelled, a value carries on to the target in force" {
   expect show.state_at(2.5s) == the_show().state_at(2.5s)
   expect show.state_at(1s) fails :before_last_change
   expect show.cancel_cues(1s) fails :before_last_change
-}
-
-test "a call that changes nothing else lets go of the due cues, and leaves the path from there on" {
-  var aimed = the_show(), retuned = the_show(), cancelled = the_show()
-  aimed.set_target(255.0, 3s)
-  retuned.set_tuning(Tuning.from_fade(3s, 0.01), 3s)
-  cancelled.cancel_cues(4s)
-
-  (show, last_due) = each((aimed, 2s), (retuned, 2s), (cancelled, 4s))
-  expect show.changed_at() == last_due and show.settles_at() == the_show().settles_at()
-  expect show.waiting_at(last_due) == the_show().waiting_at(last_due)
-  for now in [last_due, last_due + 1us, 4.5s, 20s] {
-    expect show.state_at(now) == the_show().state_at(now)
-  }
 }
 
 test "a change by hand is refused if it would make a waiting cue overflow" {

@@ -1,4 +1,4 @@
-import ../springs { CuedSpring, Spring, State, Tuning, Vector }
+import ../springs { Cue, CuedSpring, Spring, State, Tuning, Vector }
 
 pub data Point { x: F64, y: F64 }
 
@@ -77,6 +77,20 @@ pub fn everyday<V: Vector>(
   snaps: Bool = false,
 ) -> Spring<V> {
   Spring.new(position, Tuning.from_period(period, damping_ratio), 0.5, snaps)
+}
+
+pub fn fade_up() -> Cue<F64> {
+  Cue { time: 2s, target: 255.0, tuning: Tuning.from_fade(3s, 0.01) }
+}
+
+pub const blackout = Cue { time: 4s, target: 0.0 }
+
+// A light that fades up from 2 s, and is blacked out at 4 s.
+pub fn the_show() -> CuedSpring<F64> {
+  var show = CuedSpring.new(everyday(0.0, period: 1s))
+  show.add_cue(blackout, 0s)
+  show.add_cue(fade_up(), 0s)
+  show
 }
 
 // Unwraps the `settles_at` of a spring that has to settle.

@@ -1,11 +1,38 @@
-// Calls whose times arrive out of order, around a cue that has fallen due.
+// Which calls let go of the cues that are due, and what that means for a call that's stamped early.
 import springs { Cue, CuedSpring, Tuning }
-import ./helpers { everyday, is_at }
+import ./helpers { blackout, everyday, is_at, the_show }
 
 fn cued_for_5s(target: F64) -> CuedSpring<F64> {
   var light = CuedSpring.new(everyday(0.0))
   light.add_cue(Cue { time: 5s, target }, 0s)
   light
+}
+
+test "adding a cue lets go of those that are due, and doesn't otherwise move the last change" {
+  var show = the_show()
+  encore = Cue { time: 9s, target: 9.0 }
+  show.add_cue(encore, 3s)
+  expect show.changed_at() == 2s and show.waiting_at(2s) == [blackout, encore]
+  expect show.state_at(1s) fails :before_last_change
+  expect show.target_at(1s) fails :before_last_change
+  expect show.tuning_at(1s) fails :before_last_change
+  expect show.waiting_at(1s) fails :before_last_change
+  expect show.add_cue(Cue { time: each(0s, 9s), target: 1.0 }, 1s) fails :before_last_change
+  expect show.add_cue(Cue { time: 2.5s, target: 1.0 }, 2s) succeeds
+}
+
+test "a call that changes nothing else lets go of the due cues, and leaves the path from there on" {
+  var aimed = the_show(), retuned = the_show(), cancelled = the_show()
+  aimed.set_target(255.0, 3s)
+  retuned.set_tuning(Tuning.from_fade(3s, 0.01), 3s)
+  cancelled.cancel_cues(4s)
+
+  (show, last_due) = each((aimed, 2s), (retuned, 2s), (cancelled, 4s))
+  expect show.changed_at() == last_due and show.settles_at() == the_show().settles_at()
+  expect show.waiting_at(last_due) == the_show().waiting_at(last_due)
+  for now in [last_due, last_due + 1us, 4.5s, 20s] {
+    expect show.state_at(now) == the_show().state_at(now)
+  }
 }
 
 test "a cancel that's stamped early can't undo a move that was also made by hand" {

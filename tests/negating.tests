@@ -31,7 +31,7 @@ test "a level that saturates is refused anywhere but at zero" {
 }
 
 test "a target, position or velocity that's between a vector's steps is refused" {
-  var spring = everyday(steps(0.0))
+  var spring = everyday(steps(0.0), snaps: each(false, true))
   expect spring.set_target(steps(7.3), 0s) fails :not_negatable
   for (position, velocity) in [(7.3, 0.0), (4.0, 0.3)] {
     state = State { position: steps(position), velocity: steps(velocity) }

@@ -117,10 +117,9 @@ test "whole pixels are within the tolerance before they snap" {
   expect spring.solution_at(before).position != home and spring.state_at(before).position == home
 }
 
-test "a vector that rounds comes to rest on one of its steps, and can't be sent between them" {
+test "a vector that rounds comes to rest on one of its steps" {
   (zero, target) = (Steps { count: 0.0 }, Steps { count: 7.0 })
   var spring = everyday(zero, snaps: true)
-  expect spring.set_target(Steps { count: 7.3 }, 0s) fails :not_negatable
   spring.set_target(target, 0s)
   expect spring.state_at(time_of(spring.settles_at)) == State { position: target, velocity: zero }
 }

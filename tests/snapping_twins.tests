@@ -86,7 +86,11 @@ test "a snapping point moves as its twin does, until a short last step onto its 
   expect_snapping(feel, decade, changes, spot => spot.point())
 }
 
-test "so do vectors that round" (feel: Feel, decade: Decade, changes: Changes) {
+test "a snapping vector that rounds moves as its twin does, until a short last step" (
+  feel: Feel,
+  decade: Decade,
+  changes: Changes,
+) {
   expect_snapping(feel, decade, changes, spot => Pixels { x: 15 * spot.x, y: spot.y })
   expect_snapping(feel, decade, changes, spot => Level { value: F32(spot.point().x) })
 }
