@@ -1,4 +1,4 @@
-import springs { Cue, CueInThePast, CuedSpring, Spring, State, Tuning }
+import springs { Cue, CueInThePast, CuedSpring, Spring, State, Tuning, Vector }
 import ./helpers { Point, blackout, everyday, fade_up, is_at, origin, rounds_to, the_show }
 
 fn expect_the_show(show: CuedSpring<F64>) {
@@ -137,4 +137,56 @@ test "a change by hand is refused if it would make a waiting cue overflow" {
   spring.cancel_cues(1s)
   expect spring.set_target(1e250, 1s) succeeds
   expect spring.set_tuning(Tuning.new(1e40, 0.0), 1s) succeeds
+}
+
+test "cancelling a cue that would never settle lets the spring settle, at negative times too" {
+  var spring = CuedSpring.new(everyday(0.0))
+  spring.add_cue(Cue { time: -2s, target: 255.0 }, -3s)
+  spring.add_cue(Cue { time: 1s, target: 0.0, tuning: Tuning.from_period(400ms, 0.0) }, -3s)
+  expect spring.settles_at() is none
+  expect is_at(spring, -1.9s, 118.7239) and is_at(spring, 1.2s, -255.0)
+
+  spring.cancel_cues(0s)
+  expect spring.changed_at() == -2s and spring.is_settled(0s) and is_at(spring, 1.2s, 255.0)
+}
+
+test "a cued spring carries on from a moving one, and leaves that one alone" {
+  var plain = everyday(0.0)
+  plain.set_target(255.0, 0s)
+  var cued = CuedSpring.new(plain)
+  expect cued.changed_at() == 0s and cued.tolerance() == 0.5
+  expect cued.settles_at() == plain.settles_at and is_at(cued, 100ms, 118.7239)
+
+  cued.add_cue(Cue { time: 150ms, target: 100.0 }, 0s)
+  expect is_at(cued, 300ms, 136.2200) and rounds_to(plain.state_at(300ms).position, 241.9144)
+}
+
+// A vector that owns its memory.
+data Channels { levels: List<F64> }
+
+Channels is Vector {
+  fn plus(self, other: Channels) -> Channels {
+    Channels { levels: List.filled_by(@levels.size, i => @levels[i] + other.levels[i]) }
+  }
+
+  fn scaled(self, factor: F64) -> Channels {
+    Channels { levels: @levels.map(level => level * factor) }
+  }
+
+  fn length(self) -> F64 { @levels.sum(level => level * level).sqrt() }
+}
+
+test "a saved copy keeps the cues that the first spring cancels, though its vector owns memory" {
+  (green, red) = (Channels { levels: [0.0, 255.0, 40.0] }, Channels { levels: [255.0, 0.0, 40.0] })
+  var first = CuedSpring.new(everyday(green, snaps: true))
+  first.add_cue(Cue { time: 1s, target: red }, 0s)
+  saved = first
+  first.cancel_cues(0s)
+
+  for i, figure in [118.7239, 136.2761, 40.0] {
+    expect rounds_to(saved.state_at(1.1s).position.levels[i], figure)
+  }
+
+  expect saved.is_settled(3s) and saved.state_at(3s).position == red
+  expect first.state_at(each(1.1s, 3s)).position == green
 }

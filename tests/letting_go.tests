@@ -82,3 +82,14 @@ test "with no cues, the target or tuning that a spring has changes nothing, and 
   light.cancel_cues(150ms)
   expect light == before and light.changed_at() == 0s and is_at(light, 100ms, 118.7239)
 }
+
+test "a call doesn't let go of a cue that's added afterward, by a call that's stamped earlier" {
+  var light = CuedSpring.new(everyday(0.0))
+  light.set_target(0.0, 6s)
+  cue = Cue { time: 5s, target: 255.0 }
+  light.add_cue(cue, 4s)
+  expect light.waiting_at(4s) == [cue] and is_at(light, 5.1s, 118.7239)
+
+  light.cancel_cues(4.5s)
+  expect light.state_at(10s).position == 0.0
+}

@@ -1,5 +1,5 @@
-import springs { Spring, Tuning }
-import ./helpers { Feel, everyday, rounds_to, time_of }
+import springs { Cue, CuedSpring, Spring, State, Tuning }
+import ./helpers { Feel, everyday, is_at, rounds_to, time_of }
 
 test "a bouncy panel is made firm on its way" {
   var panel = everyday(0.0, damping_ratio: 0.5)
@@ -41,4 +41,16 @@ test "a tuning that's too early, or would make the motion overflow, is refused" 
   expect spring.set_tuning(each(Feel.bouncy, :soft).tuning(), 0s) fails :before_last_change
   expect spring.set_tuning(Tuning.new(each(1e-40, 1e40), 0.0), 1.1s) fails :not_finite
   expect spring == before
+}
+
+test "a slower fade turns leftover speed into overshoot, unless the value is stopped by hand" {
+  var light = CuedSpring.new(everyday(0.0))
+  light.add_cue(Cue { time: 1s, target: 255.0, tuning: Tuning.from_fade(1s, 0.01) }, 0s)
+  light.add_cue(Cue { time: 2s, target: 0.0, tuning: Tuning.from_fade(10m, 0.01) }, 0s)
+  turning = light.state_at(2s)
+  expect rounds_to(turning.position, 252.4500) and rounds_to(turning.velocity, 14.7116)
+  expect is_at(light, 60s, 667.3210)
+
+  light.set_state(State { ..turning, velocity: 0.0 }, 2s)
+  expect is_at(light, 60s, 218.1630) and is_at(light, 602s, 2.5245)
 }

@@ -83,6 +83,12 @@ test "a move that's within the tolerance doesn't jump as it's made, but snaps ju
   expect spring.state_at(2s + 1us) == at_rest(255.1)
 }
 
+test "a spring that's placed at rest on its target still takes a microsecond to snap" {
+  var spring = everyday(0.0, snaps: true)
+  spring.set_state(at_rest(0.0), 1s)
+  expect spring.changed_at == 1s and not spring.is_settled(1s) and spring.is_settled(1s + 1us)
+}
+
 // Without snapping, this spring is still moving as it settles, and a slack tuning lets it coast.
 test "a change after the snap starts from rest on the target" {
   var spring = sent_to_full(damping_ratio: 0.1)
