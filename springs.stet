@@ -9,6 +9,8 @@ pub module
 
 must not panic
 
+part settling
+
 import ./cues
 import ./tuning
 
@@ -93,15 +95,6 @@ CueInThePast is Shown {
 
 const dawn_of_time = Duration.from_seconds(Int.min_value())
 
-// Adding an offset to the target rounds, which can as much as double the offset. So a spring counts
-// as settled within half of the tolerance, less a little for all the other rounding.
-const share_of_tolerance = 0.49
-
-// A snapping spring settles this long after one that doesn't snap. So it's already within the
-// tolerance on its last read before the snap, and it never snaps at the moment of a change, when
-// its position and velocity have to carry on.
-const snap_delay = 1us
-
 pub type Spring<V: Vector> {
   pub readonly tuning: Tuning,
   pub readonly tolerance: F64,
@@ -149,11 +142,9 @@ pub fn Spring.new(position: V, tuning: Tuning, tolerance: F64, snaps: Bool = fal
   if not (tolerance.is_finite() and tolerance >= F64.smallest_normal()) { fail :bad_tolerance }
 
   at_rest = State { position, velocity: position.scaled(0.0) }
-
-  // It starts on its target, so it has no snap to wait for.
-  resting = launch(at_rest, position, dawn_of_time, tuning, tolerance, snaps: false)
+  spring = launch(at_rest, position, dawn_of_time, tuning, tolerance, snaps, :new_spring)
   check_negation(position)
-  Spring { ..resting, snaps }
+  spring
 }
 
 // Returns the position and velocity at any time from the last change on. Times can come in any
@@ -171,7 +162,7 @@ pub fn Spring.state_at(self, now: Duration) -> State<V> fails SpringError {
 
   if now < @changed_at { fail :before_last_change }
 
-  if @snaps and @is_settled(now) {
+  if @has_snapped(now) {
     return State { position: @target, velocity: zero_like(@target) }
   }
 
@@ -200,15 +191,6 @@ internal inline fn Spring.solution_at(self, now: Duration) -> State<V> {
   State { position: @target.plus(offset_now), velocity }
 }
 
-// If this is true, the position is within the tolerance of the target from `now` until the spring
-// is disturbed. It may turn true a while after the position is that close for good.
-pub fn Spring.is_settled(self, now: Duration) -> Bool { @settles_at is some(time) and now >= time }
-
-// Whether it would have settled if it didn't snap.
-fn Spring.has_arrived(self, now: Duration) -> Bool {
-  if @snaps { @is_settled(now + snap_delay) } else { @is_settled(now) }
-}
-
 // Heads for a target from `now` on, with the position and velocity that the spring has then. The
 // target that it already has changes nothing, so a caller can set one on every frame.
 pub fn Spring.set_target(edit self, target: V, now: Duration) fails SpringError {
@@ -230,7 +212,7 @@ pub fn Spring.set_target(edit self, target: V, now: Duration) fails SpringError 
   if now < @changed_at { fail :before_last_change }
   if @has_target(target) { return check_negation(target) }
 
-  changed = launch(@state_at(now), target, now, @tuning, @tolerance, @snaps)
+  changed = launch(@state_at(now), target, now, @tuning, @tolerance, @snaps, :move)
   check_negation(target)
   self = changed
 }
@@ -259,10 +241,9 @@ pub fn Spring.set_tuning(edit self, tuning: Tuning, now: Duration) fails SpringE
   self = @retuned(tuning, now)
 }
 
-// A spring that has snapped is at rest on its target, so it has no other snap to wait for.
 fn Spring.retuned(self, tuning: Tuning, now: Duration) -> Spring<V> fails SpringError {
-  changed = launch(@state_at(now), @target, now, tuning, @tolerance, @snaps)
-  if @snaps and @is_settled(now) { Spring { ..changed, settles_at: now } } else { changed }
+  cause: Cause = if @has_snapped(now) { :retuning_after_snap } else { :move }
+  launch(@state_at(now), @target, now, tuning, @tolerance, @snaps, cause)
 }
 
 // Puts the value somewhere, with some velocity, as when a finger lets go of a panel. It keeps its
@@ -291,7 +272,7 @@ pub fn Spring.set_state(edit self, state: State<V>, now: Duration) fails SpringE
 internal fn Spring.placed(self, state: State<V>, now: Duration) -> Spring<V> fails SpringError {
   if now < @changed_at { fail :before_last_change }
 
-  launch(state, @target, now, @tuning, @tolerance, @snaps)
+  launch(state, @target, now, @tuning, @tolerance, @snaps, :move)
 }
 
 // Returns what making a cue by hand would make of the spring. It sets the target and the tuning at
@@ -314,7 +295,15 @@ internal fn Spring.after(self, cue: Cue<V>) -> Spring<V> fails SpringError {
     return if new_tuning is some(tuning) { @retuned(tuning, cue.time) } else { self }
   }
 
-  launch(@state_at(cue.time), cue.target, cue.time, new_tuning else @tuning, @tolerance, @snaps)
+  launch(
+    @state_at(cue.time),
+    cue.target,
+    cue.time,
+    new_tuning else @tuning,
+    @tolerance,
+    @snaps,
+    :move,
+  )
 }
 
 internal fn Spring.has_target(self, target: V) -> Bool {
@@ -335,19 +324,15 @@ fn launch<V: Vector>(
   tuning: Tuning,
   tolerance: F64,
   snaps: Bool,
+  cause: Cause,
 ) -> Spring<V> fails SpringError {
   proved require tolerance.is_finite() and tolerance >= F64.smallest_normal()
+  proved require if cause is :retuning_after_snap { snaps and identical(start.position, target) }
 
   offset = difference(start.position, target)
   if could_overflow(target, offset, start.velocity, tuning) { fail :not_finite }
 
-  distance = offset.length()
-  drift_speed = drift_speed_limit(offset, start.velocity, tuning.decay_rate)
-  seconds = tuning.settling_time(distance, drift_speed, share_of_tolerance * tolerance)
-
-  // A read at `now` returns `start` uncorrected, so it only counts as settled if it's near enough.
-  arrives_at = later_by(now, seconds, at_least: if distance <= tolerance { 0s } else { 1us })
-  settles_at = if snaps { delayed(arrives_at, snap_delay) } else { arrives_at }
+  settles_at = plan_settling(offset, start.velocity, now, tuning, tolerance, snaps, cause)
   Spring { tuning, tolerance, snaps, target, changed_at: now, settles_at, start }
 }
 
@@ -360,25 +345,6 @@ fn could_overflow<V: Vector>(target: V, offset: V, velocity: V, tuning: Tuning) 
     + offset.scaled(room * max(1.0, tuning.natural_frequency)).length()
     + velocity.scaled(room * max(1.0, 1.0 / tuning.natural_frequency)).length()
   not size.is_finite()
-}
-
-// Returns an upper limit on the length of `velocity + decay_rate * offset`. A vector of whole
-// numbers could round a fraction of its offset to nothing, and then settle early. So only the
-// rate's whole part goes through the vector, and the rest is added as a length.
-fn drift_speed_limit<V: Vector>(offset: V, velocity: V, decay_rate: F64) -> F64 {
-  whole = decay_rate.floor()
-  velocity.plus(offset.scaled(whole)).length() + (decay_rate - whole) * offset.length()
-}
-
-// Rounds up, so that a report is never early. Returns none if the time is out of range.
-fn later_by(time: Duration, seconds: F64, at_least: Duration) -> Duration? {
-  micros = try (seconds * 1e6).ceil().to_int()
-  Duration.checked_from_micros(try time.micros().checked_add(max(micros, at_least.micros())))
-}
-
-// Returns none if the time is out of range, where a plain sum would be clamped.
-fn delayed(time: Duration?, delay: Duration) -> Duration? {
-  Duration.checked_from_micros((try time).micros() + delay.micros())
 }
 
 fn difference<V: Vector>(a: V, b: V) -> V { a.plus(b.scaled(-1.0)) }
