@@ -5,12 +5,12 @@
 
 part proofs/cues
 
-import ./springs {
-  CueInThePast, Spring, SpringError, State, Tuning, Vector, check_negation, is_measurable,
-}
+import ./springs { Change, CueInThePast, Spring, SpringError, State, Tuning, Vector, is_negatable }
 
 // A move that's due from its time on. With no tuning, it keeps the one in force when it falls due.
 pub data Cue<V: Vector> { time: Duration, target: V, tuning: Tuning? = none }
+
+internal inline fn Cue.change(self) -> Change<V> { Change { target: @target, tuning: @tuning } }
 
 // A spring that takes cues. It's a type of its own because it owns memory, and callers rely on a
 // Spring being a plain value that's copied without allocating.
@@ -129,7 +129,7 @@ pub fn CuedSpring.is_settled(self, now: Duration) -> Bool {
 // Plans a move for `now` or later, in place of any waiting cue for the same time. The cues after it
 // are planned again, so it's quickest to add them in order.
 pub fn CuedSpring.add_cue(edit self, cue: Cue<V>, now: Duration) fails SpringError | CueInThePast {
-  claim if succeeds { is_measurable(cue.target) }
+  claim if succeeds { is_negatable(cue.target) }
   claim (fails :before_last_change) == (now < (old self).changed_at())
   claim (fails CueInThePast) == ((old self).changed_at() <= now and cue.time < now)
   claim if fails { identical(self, old self) }
@@ -141,11 +141,15 @@ pub fn CuedSpring.add_cue(edit self, cue: Cue<V>, now: Duration) fails SpringErr
   @check_time(now)
   if cue.time < now { fail CueInThePast {} }
 
-  // It comes after any cue that's already due, even one for the same time.
-  if cue.time == now { return @make_now(cue) }
-
-  @insert(cue)
-  @let_go(now)
+  if cue.time == now {
+    // It comes after any cue that's already due, even one for the same time. Like those, it counts
+    // as the last change even if it sets nothing new.
+    @make(cue.change(), now)
+    @last_change = now
+  } else {
+    @insert(cue)
+    @let_go(now)
+  }
 }
 
 // Drops every cue that's waiting at `now`. The value carries on to the target in force then.
@@ -166,16 +170,13 @@ pub fn CuedSpring.cancel_cues(edit self, now: Duration) fails SpringError {
 // These three are as for a Spring. They come after the cues that are due by `now`, and let go of
 // those even if they change nothing else. The waiting ones take over from the new path.
 pub fn CuedSpring.set_target(edit self, target: V, now: Duration) fails SpringError {
-  claim if succeeds { is_measurable(target) }
+  claim if succeeds { is_negatable(target) }
   claim if succeeds { identical(@state_at(now), (old self).state_at(now)) }
   claim if succeeds { secures_due_cues(old self, self, now) }
   claim (fails :before_last_change) == (now < (old self).changed_at())
   claim if fails { identical(self, old self) }
 
-  if not @spring_at(now).has_target(target) { return @make_now(Cue { time: now, target }) }
-
-  check_negation(target)
-  @let_go(now)
+  @make(Change { target }, now)
 }
 
 pub fn CuedSpring.set_tuning(edit self, tuning: Tuning, now: Duration) fails SpringError {
@@ -185,16 +186,12 @@ pub fn CuedSpring.set_tuning(edit self, tuning: Tuning, now: Duration) fails Spr
   claim (fails :before_last_change) == (now < (old self).changed_at())
   claim if fails { identical(self, old self) }
 
-  var spring = copy @spring_at(now)
-  if tuning == spring.tuning { return @let_go(now) }
-
-  spring.set_tuning(tuning, now)
-  self = @restarted(spring, now)
+  @make(Change { tuning }, now)
 }
 
 pub fn CuedSpring.set_state(edit self, state: State<V>, now: Duration) fails SpringError {
   claim if succeeds {
-    is_measurable(state.position) and is_measurable(state.velocity)
+    is_negatable(state.position) and is_negatable(state.velocity)
   }
 
   claim if succeeds { identical(@state_at(now), state) }
@@ -202,17 +199,15 @@ pub fn CuedSpring.set_state(edit self, state: State<V>, now: Duration) fails Spr
   claim (fails :before_last_change) == (now < (old self).changed_at())
   claim if fails { identical(self, old self) }
 
-  changed = @restarted(@spring_at(now).placed(state, now), now)
-  check_negation(state.position)
-  check_negation(state.velocity)
-  self = changed
+  @make(Change { state }, now)
 }
 
-// Makes a move that's dated at the present.
-fn CuedSpring.make_now(edit self, cue: Cue<V>) fails SpringError {
-  changed = @restarted(@spring_at(cue.time).after(cue), cue.time)
-  check_negation(cue.target)
-  self = changed
+// Makes a change at the present, after the cues that are due, and lets go of those.
+inline fn CuedSpring.make(edit self, change: Change<V>, now: Duration) fails SpringError {
+  claim if succeeds { @changed_at() <= now and @count_due(now) == 0 }
+
+  changed = @spring_at(now).try_change(change, now, (take start) => @restarted(start, now))
+  self = changed else return @let_go(now)
 }
 
 // Starts again from a spring that was changed at `now`, with the cues that are waiting then.
@@ -240,7 +235,7 @@ fn CuedSpring.insert(edit self, cue: Cue<V>) fails SpringError {
 
   kept = @count_due(cue.time - 1us)
   planned = plan(@spring_after(kept), [cue] + @cues_after(cue.time))
-  check_negation(cue.target)
+  cue.change().check_negatable()
   replace_tail(edit @stages, kept, planned)
   proof new_tail_keeps_path(old self, self, cue.time)
 }

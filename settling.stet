@@ -10,12 +10,9 @@ part of springs
 // be within half of the tolerance to arrive, less a little for all the other rounding.
 const share_of_tolerance = 0.49
 
-// How long a spring takes to settle once it has arrived. A snapping one waits, so that it's already
-// within the tolerance on its last read before the snap, and never snaps at the moment of a change,
-// when its position and velocity have to carry on.
-fn snap_delay(snaps: Bool) -> Duration {
-  if snaps { 1us } else { 0s }
-}
+// With this delay, a spring is already within the tolerance on its last read before the snap, and
+// it never snaps at the moment of a change, when its position and velocity have to carry on.
+const snap_delay = 1us
 
 // Why a motion starts. Any change is a `move`, except a new tuning for a spring that has snapped.
 type Cause = new_spring | move | retuning_after_snap
@@ -33,7 +30,7 @@ fn plan_settling<V: Vector>(
 ) -> Duration? {
   delay = match cause {
     :new_spring => 0s
-    :move => snap_delay(snaps)
+    :move => if snaps { snap_delay } else { 0s }
     :retuning_after_snap => return now
   }
 
@@ -48,7 +45,9 @@ pub fn Spring.is_settled(self, now: Duration) -> Bool { @settles_at is some(time
 
 fn Spring.has_snapped(self, now: Duration) -> Bool { @snaps and @is_settled(now) }
 
-fn Spring.has_arrived(self, now: Duration) -> Bool { @is_settled(now + snap_delay(@snaps)) }
+fn Spring.has_arrived(self, now: Duration) -> Bool {
+  if @snaps { @is_settled(now + snap_delay) } else { @is_settled(now) }
+}
 
 // Rounds up, so that a report is never early. Returns none if the answer doesn't fit in an Int.
 fn micros_to_arrive<V: Vector>(offset: V, velocity: V, tuning: Tuning, tolerance: F64) -> Int? {

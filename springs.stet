@@ -119,7 +119,7 @@ pub type Spring<V: Vector> {
 
 // A spring measures an offset by adding a negation. So a value that it's given has to be no
 // distance from itself by that measure, or it would head for the wrong place.
-internal spec fn is_measurable<V: Vector>(value: V) -> Bool {
+internal spec fn is_negatable<V: Vector>(value: V) -> Bool {
   value.plus(value.scaled(-1.0)).length() == 0.0
 }
 
@@ -129,7 +129,7 @@ internal spec fn is_measurable<V: Vector>(value: V) -> Bool {
 pub fn Spring.new(position: V, tuning: Tuning, tolerance: F64, snaps: Bool = false) -> Spring<V>
     fails SpringError {
   claim (fails :bad_tolerance) == not (F64.smallest_normal() <= tolerance <= F64.max_value())
-  claim if succeeds { is_measurable(position) }
+  claim if succeeds { is_negatable(position) }
   claim if succeeds {
     identical(result.target, position)
       and identical(result.tuning, tuning)
@@ -143,7 +143,7 @@ pub fn Spring.new(position: V, tuning: Tuning, tolerance: F64, snaps: Bool = fal
 
   at_rest = State { position, velocity: position.scaled(0.0) }
   spring = launch(at_rest, position, dawn_of_time, tuning, tolerance, snaps, :new_spring)
-  check_negation(position)
+  check_negatable(position)
   spring
 }
 
@@ -194,7 +194,7 @@ internal inline fn Spring.solution_at(self, now: Duration) -> State<V> {
 // Heads for a target from `now` on, with the position and velocity that the spring has then. The
 // target that it already has changes nothing, so a caller can set one on every frame.
 pub fn Spring.set_target(edit self, target: V, now: Duration) fails SpringError {
-  claim if succeeds { is_measurable(target) }
+  claim if succeeds { is_negatable(target) }
   claim if succeeds { identical(@state_at(now), (old self).state_at(now)) }
   claim if succeeds {
     if difference(target, old @target).length() == 0.0 {
@@ -209,12 +209,7 @@ pub fn Spring.set_target(edit self, target: V, now: Duration) fails SpringError 
   claim (fails :before_last_change) == (now < old @changed_at)
   claim if fails { identical(self, old self) }
 
-  if now < @changed_at { fail :before_last_change }
-  if @has_target(target) { return check_negation(target) }
-
-  changed = launch(@state_at(now), target, now, @tuning, @tolerance, @snaps, :move)
-  check_negation(target)
-  self = changed
+  @make(Change { target }, now)
 }
 
 // Moves with a tuning from `now` on, with the position and velocity that the spring has then. The
@@ -235,22 +230,14 @@ pub fn Spring.set_tuning(edit self, tuning: Tuning, now: Duration) fails SpringE
   claim (fails :before_last_change) == (now < old @changed_at)
   claim if fails { identical(self, old self) }
 
-  if now < @changed_at { fail :before_last_change }
-  if tuning == @tuning { return }
-
-  self = @retuned(tuning, now)
-}
-
-fn Spring.retuned(self, tuning: Tuning, now: Duration) -> Spring<V> fails SpringError {
-  cause: Cause = if @has_snapped(now) { :retuning_after_snap } else { :move }
-  launch(@state_at(now), @target, now, tuning, @tolerance, @snaps, cause)
+  @make(Change { tuning }, now)
 }
 
 // Puts the value somewhere, with some velocity, as when a finger lets go of a panel. It keeps its
 // target.
 pub fn Spring.set_state(edit self, state: State<V>, now: Duration) fails SpringError {
   claim if succeeds {
-    is_measurable(state.position) and is_measurable(state.velocity)
+    is_negatable(state.position) and is_negatable(state.velocity)
   }
 
   claim if succeeds {
@@ -262,17 +249,43 @@ pub fn Spring.set_state(edit self, state: State<V>, now: Duration) fails SpringE
   claim (fails :before_last_change) == (now < old @changed_at)
   claim if fails { identical(self, old self) }
 
-  changed = @placed(state, now)
-  check_negation(state.position)
-  check_negation(state.velocity)
-  self = changed
+  @make(Change { state }, now)
 }
 
-// Returns the spring in another state. Like `after`, it leaves `check_negation` to its caller.
-internal fn Spring.placed(self, state: State<V>, now: Duration) -> Spring<V> fails SpringError {
-  if now < @changed_at { fail :before_last_change }
+// What a call or a cue sets. Whatever it leaves out carries on.
+internal data Change<V: Vector> {
+  target: read V? = none,
+  tuning: Tuning? = none,
+  state: read State<V>? = none,
+}
 
-  launch(state, @target, now, @tuning, @tolerance, @snaps, :move)
+// The functions that take a Change are inline, so that each call pays only for the parts it sets.
+inline fn Spring.make(edit self, change: Change<V>, now: Duration) fails SpringError {
+  self = @try_change(change, now, (take changed) => changed) else return
+}
+
+// Checks a change at the present, and returns what its caller should write, or none if it sets
+// nothing new. It writes nothing itself, so a refusal leaves everything as it was. It refuses:
+//
+// 1. a time before the last change,
+// 2. a motion that could overflow, either now or as `plan_cues` carries it on, and then
+// 3. a value that isn't negatable. That comes last so that a NaN is refused as `:not_finite`.
+//
+// A new spring and a cue for later aren't changes at the present, but they keep to this order.
+internal inline fn Spring.try_change<V, R: Owned>(
+  self,
+  change: Change<V>,
+  now: Duration,
+  plan_cues: fn(take Spring<V>) -> R fails SpringError,
+) -> R? fails SpringError {
+  changed = @changed_by(change, now) else {
+    change.check_negatable()
+    return none
+  }
+
+  planned = plan_cues(changed)
+  change.check_negatable()
+  planned
 }
 
 // Returns what making a cue by hand would make of the spring. It sets the target and the tuning at
@@ -288,37 +301,47 @@ internal fn Spring.after(self, cue: Cue<V>) -> Spring<V> fails SpringError {
   claim if succeeds { result.snaps == @snaps }
   claim (fails :before_last_change) == (cue.time < @changed_at)
 
-  if cue.time < @changed_at { fail :before_last_change }
+  @changed_by(cue.change(), cue.time) else self
+}
 
-  new_tuning = if cue.tuning == @tuning { none } else { cue.tuning }
-  if @has_target(cue.target) {
-    return if new_tuning is some(tuning) { @retuned(tuning, cue.time) } else { self }
+// Returns what a change would make of the spring, or none if it sets nothing new.
+inline fn Spring.changed_by(self, change: Change<V>, now: Duration) -> Spring<V>?
+    fails SpringError {
+  if now < @changed_at { fail :before_last_change }
+
+  new_tuning = if change.tuning == @tuning { none } else { change.tuning }
+  tuning = new_tuning else @tuning
+  if change.state is some(state) {
+    launch(state, @target, now, tuning, @tolerance, @snaps, :move)
+  } else if change.target is some(target) and not @has_target(target) {
+    launch(@state_at(now), target, now, tuning, @tolerance, @snaps, :move)
+  } else if new_tuning is not none {
+    cause: Cause = if @has_snapped(now) { :retuning_after_snap } else { :move }
+    launch(@state_at(now), @target, now, tuning, @tolerance, @snaps, cause)
+  } else {
+    none
   }
-
-  launch(
-    @state_at(cue.time),
-    cue.target,
-    cue.time,
-    new_tuning else @tuning,
-    @tolerance,
-    @snaps,
-    :move,
-  )
 }
 
-internal fn Spring.has_target(self, target: V) -> Bool {
-  difference(target, @target).length() == 0.0
+fn Spring.has_target(self, target: V) -> Bool { difference(target, @target).length() == 0.0 }
+
+// Only what a caller gives is checked, since a spring has to carry on from any state that it
+// reaches.
+internal inline fn Change.check_negatable(self) fails SpringError {
+  if @target is some(target) { check_negatable(target) }
+  if @state is some(state) {
+    check_negatable(state.position)
+    check_negatable(state.velocity)
+  }
 }
 
-// A call makes this check last, so that an early time, a NaN or an overflow gets its own error.
-// It's only for what a caller gives, since a spring has to carry on from any state that it reaches.
-internal fn check_negation<V: Vector>(given: V) fails SpringError {
+fn check_negatable<V: Vector>(given: V) fails SpringError {
   if difference(given, given).length() != 0.0 { fail :not_negatable }
 }
 
 // Returns a spring that's in a given state at a given time. Every spring is made here.
 fn launch<V: Vector>(
-  start: State<V>,
+  take start: State<V>,
   target: V,
   now: Duration,
   tuning: Tuning,
