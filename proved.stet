@@ -1,8 +1,11 @@
-// This file is only here for its proofs, and the package's users can't import it. A generic claim
-// is proved for the types that the package uses it with, so these use a number, a point and
-// whole pixels.
+// The claims that span several calls, or that hold only for some vectors. This file is only here
+// for its proofs, so nothing runs it, and the package's users can't import it. Each function is
+// named for what it proves. Its sections are the vectors, the path, settling, snapping, cues,
+// accepting, cost, and the lemmas.
 import cost
 import ./springs { Cue, CuedSpring, Spring, State, Tuning, Vector }
+
+// ---- The vectors that generic claims are proved for ----
 
 pub data Point { x: F64, y: F64 }
 
@@ -20,66 +23,46 @@ Pixels is Vector {
   fn length(self) -> F64 { @count.abs() }
 }
 
-// This measures the distance for itself, and not by the package's helpers.
-pub proof fn a_settled_number_stays_near(spring: Spring<F64>, now: Duration, later: Duration) {
-  require spring.is_settled(now), now <= later
-
-  claim spring.state_at(later) succeeds
-  claim (spring.state_at(later).position - spring.target).abs() <= spring.tolerance
-
-  subtracts(spring.state_at(later).position, spring.target)
+// A generic function's claims are proved, for all arguments, at each type that it's called with. So
+// the `prove_` functions make every such call, and their order and values don't matter. A call
+// that's left out of them isn't proved for all three vectors, and nothing warns of that.
+pub fn prove_each_vector(number: F64, point: Point, pixels: Pixels, tuning: Tuning, now: Duration) {
+  prove_vector(number, tuning, now)
+  prove_vector(point, tuning, now)
+  prove_vector(pixels, tuning, now)
 }
 
-spec fn rests_on<V: Vector>(state: State<V>, target: V) -> Bool {
-  identical(state.position, target) and state.velocity.length() == 0.0
+fn prove_vector<V: Vector>(value: V, tuning: Tuning, now: Duration) {
+  var plain = Spring.new(value, tuning, 0.5), cued = CuedSpring.new(plain)
+  prove_spring_calls(edit plain, now)
+  prove_cued_calls(edit cued, now)
+
+  // These are this file's own generic claims.
+  _ = a_snap_ends_at_rest(plain, now)
+  _ = a_cued_snap_ends_at_rest(cued, now)
+  _ = a_snapping_move_matches_its_twin(edit plain, :aim(value), now, now)
+  a_cue_is_as_if_by_hand(edit plain, Cue { time: now, target: value })
 }
 
-proof fn a_snap_ends_at_rest<V: Vector>(spring: Spring<V>, now: Duration) {
-  claim if spring.snaps and spring.is_settled(now) { rests_on(spring.state_at(now), spring.target) }
+fn prove_spring_calls<V: Vector>(edit spring: Spring<V>, now: Duration) {
+  spring.set_target(spring.target, now)
+  spring.set_tuning(spring.tuning, now)
+  spring.set_state(spring.state_at(now), now)
 }
 
-fn read_snapped<V: Vector>(spring: Spring<V>, now: Duration) -> State<V> {
-  claim if spring.snaps and spring.is_settled(now) { succeeds and rests_on(result, spring.target) }
-
-  proof a_snap_ends_at_rest(spring, now)
-  spring.state_at(now)
+fn prove_cued_calls<V: Vector>(edit spring: CuedSpring<V>, now: Duration) {
+  spring.add_cue(Cue { time: now, target: spring.target_at(now) }, now)
+  spring.cancel_cues(now)
+  spring.set_target(spring.target_at(now), now)
+  spring.set_tuning(spring.tuning_at(now), now)
+  spring.set_state(spring.state_at(now), now)
+  _ = (spring.waiting_at(now), spring.is_settled(now), spring.tolerance())
 }
 
-fn read_cued_snapped<V: Vector>(spring: CuedSpring<V>, now: Duration) -> State<V> {
-  claim if spring.snaps() and spring.is_settled(now) {
-    succeeds and rests_on(result, spring.target_at(now))
-  }
-
-  if spring.is_settled(now) {
-    // The read comes from one plain spring, which has settled too.
-    proof a_snap_ends_at_rest(spring.spring_at(now), now)
-  }
-
-  spring.state_at(now)
-}
-
-proof fn subtracts(a: F64, b: F64) { claim identical(a + b * -1.0, a - b) }
-
-pub proof fn a_target_is_finite(spring: Spring<F64>) { claim spring.target.is_finite() }
-
-pub proof fn no_report_predates_a_change(spring: Spring<F64>, now: Duration) {
-  claim if spring.is_settled(now) { now >= spring.changed_at }
-}
-
-pub proof fn a_report_is_never_taken_back(spring: Spring<F64>, now: Duration, later: Duration) {
-  require now <= later
-
-  claim if spring.is_settled(now) { spring.is_settled(later) }
-}
-
-// This is how `set_target` tells whether a number is the target that it already has.
-proof fn no_difference_means_equal(a: F64, b: F64) {
-  claim if (a + b * -1.0).abs() == 0.0 { a == b }
-  claim if a.is_finite() { (a + a * -1.0).abs() == 0.0 }
-}
+// ---- The path ----
 
 // However many frames there are, and whenever they come, they leave the spring as it was.
-pub fn run_frames(edit spring: Spring<F64>, frames: [Duration]) {
+pub fn frames_change_nothing(edit spring: Spring<F64>, frames: [Duration]) {
   claim identical(spring, old spring)
 
   target = spring.target
@@ -90,23 +73,52 @@ pub fn run_frames(edit spring: Spring<F64>, frames: [Duration]) {
 }
 
 // Skipping a target that's the same never loses one that's different.
-pub fn aim(edit spring: Spring<F64>, target: F64, now: Duration) {
+pub fn a_target_takes_effect(edit spring: Spring<F64>, target: F64, now: Duration) {
   claim if succeeds { spring.target == target }
 
   proof no_difference_means_equal(target, spring.target)
   spring.set_target(target, now)
 }
 
-// Where a mass is a while after it was in a state, given that `response` solves its equation.
-spec fn carried_on(from: State<F64>, target: F64, tuning: Tuning, seconds: F64) -> State<F64> {
-  response = tuning.response(seconds)
-  offset = from.position - target
-  State {
-    position: target
-      + (offset * response.offset_from_offset + from.velocity * response.offset_from_velocity),
-    velocity: offset * response.velocity_from_offset
-      + from.velocity * response.velocity_from_velocity,
+pub fn a_new_target_carries_on(
+  edit spring: Spring<F64>,
+  target: F64,
+  now: Duration,
+  later: Duration,
+) {
+  claim if succeeds and target != old spring.target and later > now {
+    carries_on(spring, (old spring).state_at(now), now, later)
   }
+
+  proof no_difference_means_equal(target, spring.target)
+  spring.set_target(target, now)
+  proof follows_its_start(spring, later)
+}
+
+pub fn a_new_state_carries_on(
+  edit spring: Spring<F64>,
+  state: State<F64>,
+  now: Duration,
+  later: Duration,
+) {
+  claim if succeeds and later > now { carries_on(spring, state, now, later) }
+
+  spring.set_state(state, now)
+  proof follows_its_start(spring, later)
+}
+
+pub fn a_new_tuning_carries_on(
+  edit spring: Spring<F64>,
+  tuning: Tuning,
+  now: Duration,
+  later: Duration,
+) {
+  claim if succeeds and tuning != old spring.tuning and later > now {
+    carries_on(spring, (old spring).state_at(now), now, later)
+  }
+
+  spring.set_tuning(tuning, now)
+  proof follows_its_start(spring, later)
 }
 
 // The whole path after a change carries on from the state at that moment, and depends on nothing
@@ -125,69 +137,92 @@ spec fn carries_on(spring: Spring<F64>, from: State<F64>, now: Duration, later: 
   }
 }
 
-pub fn turn(edit spring: Spring<F64>, target: F64, now: Duration, later: Duration) {
-  claim if succeeds and target != old spring.target and later > now {
-    carries_on(spring, (old spring).state_at(now), now, later)
+// Where a mass is a while after it was in a state, given that `response` solves its equation.
+spec fn carried_on(from: State<F64>, target: F64, tuning: Tuning, seconds: F64) -> State<F64> {
+  response = tuning.response(seconds)
+  offset = from.position - target
+  State {
+    position: target
+      + (offset * response.offset_from_offset + from.velocity * response.offset_from_velocity),
+    velocity: offset * response.velocity_from_offset
+      + from.velocity * response.velocity_from_velocity,
+  }
+}
+
+// ---- Settling ----
+
+// This measures the distance for itself, and not by the package's helpers.
+pub proof fn a_settled_number_stays_near(spring: Spring<F64>, now: Duration, later: Duration) {
+  require spring.is_settled(now), now <= later
+
+  claim spring.state_at(later) succeeds
+  claim (spring.state_at(later).position - spring.target).abs() <= spring.tolerance
+
+  subtracts(spring.state_at(later).position, spring.target)
+}
+
+pub proof fn no_report_predates_a_change(spring: Spring<F64>, now: Duration) {
+  claim if spring.is_settled(now) { now >= spring.changed_at }
+}
+
+pub proof fn a_report_is_never_taken_back(spring: Spring<F64>, now: Duration, later: Duration) {
+  require now <= later
+
+  claim if spring.is_settled(now) { spring.is_settled(later) }
+}
+
+// ---- Snapping ----
+
+fn a_snap_ends_at_rest<V: Vector>(spring: Spring<V>, now: Duration) -> State<V> {
+  claim if spring.snaps and spring.is_settled(now) { succeeds and rests_on(result, spring.target) }
+
+  spring.state_at(now)
+}
+
+fn a_cued_snap_ends_at_rest<V: Vector>(spring: CuedSpring<V>, now: Duration) -> State<V> {
+  claim if spring.snaps() and spring.is_settled(now) {
+    succeeds and rests_on(result, spring.target_at(now))
   }
 
-  proof no_difference_means_equal(target, spring.target)
-  spring.set_target(target, now)
-  proof follows_its_start(spring, later)
-}
-
-pub fn fling(edit spring: Spring<F64>, state: State<F64>, now: Duration, later: Duration) {
-  claim if succeeds and later > now { carries_on(spring, state, now, later) }
-
-  spring.set_state(state, now)
-  proof follows_its_start(spring, later)
-}
-
-pub fn retune(edit spring: Spring<F64>, tuning: Tuning, now: Duration, later: Duration) {
-  claim if succeeds and tuning != old spring.tuning and later > now {
-    carries_on(spring, (old spring).state_at(now), now, later)
+  if spring.is_settled(now) {
+    // The read comes from one plain spring, which has settled too, so the claim above applies.
+    _ = a_snap_ends_at_rest(spring.spring_at(now), now)
   }
 
-  spring.set_tuning(tuning, now)
-  proof follows_its_start(spring, later)
+  spring.state_at(now)
 }
 
-proof fn follows_its_start(spring: Spring<F64>, later: Duration) {
-  claim if later > spring.changed_at {
-    carries_on(spring, spring.state_at(spring.changed_at), spring.changed_at, later)
-  }
-
-  if later <= spring.changed_at { return }
-  subtracts(spring.state_at(spring.changed_at).position, spring.target)
-  subtracts(spring.solution_at(later).position, spring.target)
+spec fn rests_on<V: Vector>(state: State<V>, target: V) -> Bool {
+  identical(state.position, target) and state.velocity.length() == 0.0
 }
 
-type Change<V: Vector> = aim(V) | retune(Tuning) | fling(State<V>)
+type Call<V: Vector> = aim(V) | retune(Tuning) | fling(State<V>)
 
 // Changes a spring, and returns one that doesn't snap, making the same move from the same state.
-fn change_with_twin<V: Vector>(
+fn a_snapping_move_matches_its_twin<V: Vector>(
   edit spring: Spring<V>,
-  change: Change<V>,
+  call: Call<V>,
   now: Duration,
   later: Duration,
 ) -> Spring<V> {
-  claim if succeeds and is_snapping_move(old spring, spring, change) {
+  claim if succeeds and is_snapping_move(old spring, spring, call) {
     settles_just_after(spring, result)
   }
 
   claim if succeeds
-      and is_snapping_move(old spring, spring, change)
+      and is_snapping_move(old spring, spring, call)
       and now <= later < end_of_time
       and not spring.is_settled(later) {
     identical(spring.state_at(later), result.state_at(later))
   }
 
   claim if succeeds
-      and is_snapping_move(old spring, spring, change)
+      and is_snapping_move(old spring, spring, call)
       and spring.settles_at is some(time) {
     is_a_short_step(spring.state_at(time - 1us).position, spring.target, spring.tolerance)
   }
 
-  match change {
+  match call {
     :aim(target) => spring.set_target(target, now)
     :retune(tuning) => spring.set_tuning(tuning, now)
     :fling(state) => spring.set_state(state, now)
@@ -198,18 +233,14 @@ fn change_with_twin<V: Vector>(
   twin
 }
 
-const end_of_time = Duration.from_seconds(Int.max_value())
-
 // Retuning a spring that has snapped starts no move, and `set_tuning` claims that it stays settled.
-spec fn is_snapping_move<V: Vector>(
-  before: Spring<V>,
-  after: Spring<V>,
-  change: Change<V>,
-) -> Bool {
+spec fn is_snapping_move<V: Vector>(before: Spring<V>, after: Spring<V>, call: Call<V>) -> Bool {
   before.snaps
     and not identical(before, after)
-    and not (change is :retune(_) and before.is_settled(after.changed_at))
+    and not (call is :retune(_) and before.is_settled(after.changed_at))
 }
+
+const end_of_time = Duration.from_seconds(Int.max_value())
 
 spec fn settles_just_after<V: Vector>(snapping: Spring<V>, plain: Spring<V>) -> Bool {
   if plain.settles_at is some(time) and time < end_of_time {
@@ -223,8 +254,17 @@ spec fn is_a_short_step<V: Vector>(from: V, to: V, limit: F64) -> Bool {
   identical(from, to) or from.plus(to.scaled(-1.0)).length() <= limit
 }
 
-// Far larger numbers are accepted too, but the prover can't follow a product beyond 1e60.
-spec fn is_ordinary(x: F64) -> Bool { x.abs() <= 1e40 }
+// ---- Cues ----
+
+// A cue does to a spring just what its two calls do, made by hand at its time.
+fn a_cue_is_as_if_by_hand<V: Vector>(edit spring: Spring<V>, cue: Cue<V>) {
+  claim if succeeds { identical(spring, (old spring).after(cue)) }
+
+  if cue.tuning is some(tuning) { spring.set_tuning(tuning, cue.time) }
+  spring.set_target(cue.target, cue.time)
+}
+
+// ---- Accepting good numbers, and refusing bad ones ----
 
 pub proof fn a_good_spring_is_made(position: F64, tuning: Tuning, tolerance: F64) {
   require is_ordinary(position), tuning.is_ordinary(), 1e-300 <= tolerance <= 1e300
@@ -234,15 +274,7 @@ pub proof fn a_good_spring_is_made(position: F64, tuning: Tuning, tolerance: F64
   no_difference_means_equal(position, position)
 }
 
-spec fn can_change(spring: Spring<F64>, now: Duration) -> Bool {
-  spring.tuning.is_ordinary() and now >= spring.changed_at
-}
-
-spec fn is_in_range(state: State<F64>, target: F64) -> Bool {
-  is_ordinary(state.position) and is_ordinary(state.velocity) and is_ordinary(target)
-}
-
-pub fn accept_target(edit spring: Spring<F64>, target: F64, now: Duration) {
+pub fn a_good_target_is_accepted(edit spring: Spring<F64>, target: F64, now: Duration) {
   spec before = old spring
 
   claim if can_change(before, now) and is_in_range(before.state_at(now), target) { succeeds }
@@ -252,7 +284,7 @@ pub fn accept_target(edit spring: Spring<F64>, target: F64, now: Duration) {
   spring.set_target(target, now)
 }
 
-pub fn accept_state(edit spring: Spring<F64>, state: State<F64>, now: Duration) {
+pub fn a_good_state_is_accepted(edit spring: Spring<F64>, state: State<F64>, now: Duration) {
   claim if can_change(old spring, now) and is_in_range(state, old spring.target) { succeeds }
   claim if not (state.position.is_finite() and state.velocity.is_finite()) { fails }
 
@@ -261,7 +293,7 @@ pub fn accept_state(edit spring: Spring<F64>, state: State<F64>, now: Duration) 
   spring.set_state(state, now)
 }
 
-pub fn accept_tuning(edit spring: Spring<F64>, tuning: Tuning, now: Duration) {
+pub fn a_good_tuning_is_accepted(edit spring: Spring<F64>, tuning: Tuning, now: Duration) {
   spec before = old spring
 
   claim if can_change(before, now)
@@ -273,15 +305,30 @@ pub fn accept_tuning(edit spring: Spring<F64>, tuning: Tuning, now: Duration) {
   spring.set_tuning(tuning, now)
 }
 
+pub proof fn a_target_is_finite(spring: Spring<F64>) { claim spring.target.is_finite() }
+
+// Far larger numbers are accepted too, but the prover can't follow a product beyond 1e60.
+spec fn is_ordinary(x: F64) -> Bool { x.abs() <= 1e40 }
+
+spec fn can_change(spring: Spring<F64>, now: Duration) -> Bool {
+  spring.tuning.is_ordinary() and now >= spring.changed_at
+}
+
+spec fn is_in_range(state: State<F64>, target: F64) -> Bool {
+  is_ordinary(state.position) and is_ordinary(state.velocity) and is_ordinary(target)
+}
+
+// ---- Cost ----
+
 // The limit doesn't depend on the time, so a long jump has the same one as a short jump.
-pub fn read_number(spring: Spring<F64>, now: Duration) -> State<F64> {
+pub fn a_read_is_cheap(spring: Spring<F64>, now: Duration) -> State<F64> {
   claim cost.steps() <= 100
   claim never allocates
 
   spring.state_at(now)
 }
 
-pub fn move_number(edit spring: Spring<F64>, state: State<F64>, target: F64, now: Duration) {
+pub fn a_move_is_cheap(edit spring: Spring<F64>, state: State<F64>, target: F64, now: Duration) {
   claim cost.steps() <= 200
   claim never allocates
 
@@ -289,83 +336,46 @@ pub fn move_number(edit spring: Spring<F64>, state: State<F64>, target: F64, now
   spring.set_target(target, now)
 }
 
-pub fn move_point(edit spring: Spring<Point>, state: State<Point>, target: Point, now: Duration) {
-  spring.set_state(state, now)
-  spring.set_target(target, now)
-}
-
-pub fn move_pixels(
-  edit spring: Spring<Pixels>,
-  state: State<Pixels>,
-  target: Pixels,
-  now: Duration,
-) {
-  spring.set_state(state, now)
-  spring.set_target(target, now)
-}
-
-// A cue does to a spring just what its two calls do, made by hand at its time.
-fn make_by_hand<V: Vector>(edit spring: Spring<V>, cue: Cue<V>) {
-  claim if succeeds { identical(spring, (old spring).after(cue)) }
-
-  if cue.tuning is some(tuning) { spring.set_tuning(tuning, cue.time) }
-  spring.set_target(cue.target, cue.time)
-}
-
-fn use_cues<V: Vector>(edit spring: CuedSpring<V>, cue: Cue<V>, state: State<V>, now: Duration) {
-  var plain = Spring.new(cue.target, spring.tuning_at(now), spring.tolerance())
-  _ = (read_snapped(plain, now), read_cued_snapped(spring, now))
-  make_by_hand(edit plain, cue)
-  _ = change_with_twin(edit plain, :fling(state), now, cue.time)
-  spring.add_cue(cue, now)
-  spring.set_state(state, now)
-  spring.set_target(spring.target_at(cue.time), now)
-  spring.set_tuning(plain.tuning, now)
-  spring.cancel_cues(now)
-  _ = (spring.state_at(now), spring.waiting_at(now), spring.is_settled(now))
-}
-
-pub fn cue_number(edit spring: CuedSpring<F64>, cue: Cue<F64>, state: State<F64>, now: Duration) {
-  use_cues(edit spring, cue, state, now)
-}
-
-pub fn cue_point(
-  edit spring: CuedSpring<Point>,
-  cue: Cue<Point>,
-  state: State<Point>,
-  now: Duration,
-) {
-  use_cues(edit spring, cue, state, now)
-}
-
-pub fn cue_pixels(
-  edit spring: CuedSpring<Pixels>,
-  cue: Cue<Pixels>,
-  state: State<Pixels>,
-  now: Duration,
-) {
-  use_cues(edit spring, cue, state, now)
-}
-
-pub fn read_cued_number(spring: CuedSpring<F64>, now: Duration) -> State<F64> {
-  claim never allocates
-
-  spring.state_at(now)
-}
-
-// Letting go of cues doesn't allocate, and nor does dropping the rest.
-pub fn cancel_cued_number(edit spring: CuedSpring<F64>, now: Duration) {
-  claim never allocates
-
-  spring.cancel_cues(now)
-}
-
 // A spring with no cues is still a plain value, which can be copied and changed without allocating.
-pub fn retune_a_copy(spring: Spring<F64>, tuning: Tuning, now: Duration) -> Spring<F64> {
+pub fn retuning_a_copy_is_cheap(spring: Spring<F64>, tuning: Tuning, now: Duration) -> Spring<F64> {
   claim cost.steps() <= 200
   claim never allocates
 
   var changed = copy spring
   changed.set_tuning(tuning, now)
   changed
+}
+
+pub fn a_cued_read_never_allocates(spring: CuedSpring<F64>, now: Duration) -> State<F64> {
+  claim never allocates
+
+  spring.state_at(now)
+}
+
+// Letting go of cues doesn't allocate, and nor does dropping the rest.
+pub fn cancelling_never_allocates(edit spring: CuedSpring<F64>, now: Duration) {
+  claim never allocates
+
+  spring.cancel_cues(now)
+}
+
+// ---- Lemmas ----
+
+proof fn follows_its_start(spring: Spring<F64>, later: Duration) {
+  claim if later > spring.changed_at {
+    carries_on(spring, spring.state_at(spring.changed_at), spring.changed_at, later)
+  }
+
+  if later <= spring.changed_at { return }
+  subtracts(spring.state_at(spring.changed_at).position, spring.target)
+  subtracts(spring.solution_at(later).position, spring.target)
+}
+
+// A spring subtracts by adding a negation.
+proof fn subtracts(a: F64, b: F64) { claim identical(a + b * -1.0, a - b) }
+
+// This is how `set_target` tells whether a number is the target that it already has.
+proof fn no_difference_means_equal(a: F64, b: F64) {
+  claim if (a + b * -1.0).abs() == 0.0 { a == b }
+  claim if a.is_finite() { (a + a * -1.0).abs() == 0.0 }
 }
