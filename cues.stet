@@ -23,7 +23,7 @@ pub type CuedSpring<V: Vector> {
 }
   claim @start.changed_at <= @last_change
   claim every stage in @stages.items() { @last_change < stage.cue.time }
-  claim is_in_order(@stages.items())
+  claim is_in_order(cues_of(@stages.items()))
   claim is_plan(@start, @stages.items())
   claim every pub method { @snaps() == (old self).snaps() }
   claim every pub method { @changed_at() >= (old self).changed_at() }
@@ -31,9 +31,11 @@ pub type CuedSpring<V: Vector> {
 // A cue, and the spring from then until the next one.
 type Stage<V: Vector> { cue: Cue<V>, spring: Spring<V> }
 
-spec fn is_in_order<V: Vector>(stages: [Stage<V>]) -> Bool {
-  every j in 0..stages.size {
-    every i in 0..j { stages[i].cue.time < stages[j].cue.time }
+spec fn cues_of<V: Vector>(stages: [Stage<V>]) -> [Cue<V>] { stages.map(stage => stage.cue) }
+
+spec fn is_in_order<V: Vector>(cues: [Cue<V>]) -> Bool {
+  every j in 0..cues.size {
+    every i in 0..j { cues[i].time < cues[j].time }
   }
 }
 
@@ -310,23 +312,17 @@ fn CuedSpring.cues_after(self, time: Duration) -> List<Cue<V>> {
   claim result.size == @stages.size - @count_due(time)
   claim every i in 0..result.size { identical(result[i], @stages[@count_due(time) + i].cue) }
   claim every cue in result { cue.time > time }
-  claim are_in_order(result)
+  claim is_in_order(result)
 
   due = @count_due(time)
   List.filled_by(@stages.size - due, i => @stages[due + i].cue)
 }
 
-spec fn are_in_order<V: Vector>(cues: [Cue<V>]) -> Bool {
-  every j in 0..cues.size {
-    every i in 0..j { cues[i].time < cues[j].time }
-  }
-}
-
 // Makes each cue in turn, and fails if any of their motions could overflow.
 fn plan<V: Vector>(from: Spring<V>, cues: [Cue<V>]) -> List<Stage<V>> fails SpringError {
-  proved require are_in_order(cues), every cue in cues { cue.time > from.changed_at }
+  proved require is_in_order(cues), every cue in cues { cue.time > from.changed_at }
   claim if succeeds {
-    is_plan(from, result) and is_in_order(result) and result.size == cues.size
+    is_plan(from, result) and is_in_order(cues_of(result)) and result.size == cues.size
   }
 
   claim if succeeds {
