@@ -230,6 +230,13 @@ fn a_snapping_move_matches_its_twin<V: Vector>(
 
   var twin = Spring.new(spring.target, spring.tuning, spring.tolerance)
   twin.set_state(spring.state_at(now), now)
+
+  // Just before the snap it reads as its twin does, which has settled by then.
+  prove if is_snapping_move(old spring, spring, call) and spring.settles_at is some(time) {
+    twin.is_settled(time - 1us)
+      and identical(spring.state_at(time - 1us), twin.state_at(time - 1us))
+  }
+
   twin
 }
 
