@@ -86,7 +86,8 @@ FadeError is Shown {
   }
 }
 
-// This isn't a case of SpringError, since callers' matches on that would stop compiling.
+// Only `add_cue` fails with this. It's apart from SpringError so that a caller with no cues needn't
+// handle it.
 pub data CueInThePast {}
 
 CueInThePast is Shown {
@@ -252,7 +253,7 @@ pub fn Spring.set_state(edit self, state: State<V>, now: Duration) fails SpringE
   @make(Change { state }, now)
 }
 
-// What a call or a cue sets. Whatever it leaves out carries on.
+// What a call or a cue sets, which is never both a target and a state. The rest carries on.
 internal data Change<V: Vector> {
   target: read V? = none,
   tuning: Tuning? = none,
