@@ -231,6 +231,9 @@ fn a_snapping_move_matches_its_twin<V: Vector>(
   var twin = Spring.new(spring.target, spring.tuning, spring.tolerance)
   twin.set_state(spring.state_at(now), now)
 
+  // The next step relies on this, and takes a long search without it.
+  prove if is_snapping_move(old spring, spring, call) { settles_just_after(spring, twin) }
+
   // Just before the snap it reads as its twin does, which has settled by then.
   prove if is_snapping_move(old spring, spring, call) and spring.settles_at is some(time) {
     twin.is_settled(time - 1us)
